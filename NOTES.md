@@ -1,0 +1,23 @@
+# Notes
+
+## Open questions about the spec
+- **When has "the backlog cleared"?** Taken as: the queue is empty, whether by delivery or by
+  shedding. Ending overload as soon as the oldest wait is back within the target would let a single
+  round of shedding end it, with the cause still there.
+- **Which intervals count?** Taken as: every one, as a sliding window that includes both its ends,
+  and not fixed slices of time. So when the queue was created makes no difference.
+- **Is an item "waiting" between its timeout and the call that notices it?** Taken as yes: it's
+  still the oldest item, so its wait counts toward overload.
+- **Must the overload timeout be strictly shorter?** An equal one is accepted, for a user who wants
+  newest first with no extra shedding.
+
+## Rules that must always hold
+1. I'm never given an item that has expired.
+2. Every item that I push is still waiting, or comes back to me exactly once: delivered, or dropped
+   with the true reason.
+3. Until overload is detected, my items leave in the order that they arrived.
+4. A burst isn't taken for overload, and standing overload isn't missed: it starts exactly when the
+   oldest wait has stayed above the target for a whole interval.
+5. Under overload I get the newest item, and stale ones are shed, until the queue is empty.
+6. The queue never holds more than its capacity, and drops nothing that's fresh while it has room.
+7. A call takes constant time, plus a constant for each item that it hands back (amortised).
