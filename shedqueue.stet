@@ -1,15 +1,21 @@
 // A queue that absorbs brief bursts in arrival order, switches to newest first under standing
 // overload, and hands back every item that it drops.
+//
+// It never reads a clock. Each call is given the time, and a time that's earlier than one that the
+// queue has already seen is taken to be that later one.
 
 pub module
 
 pub data Settings {
   // The most items that may wait at once. Memory is only taken as they arrive.
   capacity: Int,
+  // An item expires once it has waited this long.
+  timeout: Duration,
 }
 
 pub table SettingsError | message: Str {
   no_capacity           | "capacity must be at least 1"
+  no_timeout            | "timeout must be more than zero"
 }
 
 SettingsError is Shown {
@@ -18,6 +24,8 @@ SettingsError is Shown {
 
 // Why an item won't be delivered.
 pub type Reason =
+  // It waited for the whole `timeout`.
+  | expired
   // It arrived at a full queue, and was never accepted.
   | refused
   // It was still waiting when the queue was drained or closed.
@@ -26,38 +34,76 @@ pub type Reason =
 // An item that's handed back without being delivered.
 pub data Drop<T: Owned + Any> { item: T, reason: Reason }
 
+type Entry<T: Owned + Any> { item: T, arrived: MonotonicTime }
+
 // The type is unique, since a copy of a queue would deliver each item a second time.
-pub unique type ShedQueue<T: Owned + Any> { pub readonly settings: Settings, waiting: Deque<T> }
+pub unique type ShedQueue<T: Owned + Any> {
+  pub readonly settings: Settings,
+  // The latest time that any call has given.
+  pub readonly time: MonotonicTime = MonotonicTime.distant_past(),
+  // The oldest is at the front, so the items that have expired are all there.
+  waiting: Deque<Entry<T>> = Deque(),
+}
 
 pub fn ShedQueue.new(settings: Settings) -> ShedQueue<T> fails SettingsError {
   if settings.capacity < 1 { fail :no_capacity }
-  ShedQueue { settings, waiting: Deque() }
+  if settings.timeout <= 0s { fail :no_timeout }
+  ShedQueue { settings }
 }
 
-// The number of items that are waiting.
+// The number of items that are waiting, including any that have expired since the last call.
 pub fn ShedQueue.size(self) -> Size { @waiting.size }
 
-// Adds an item, or hands it back if the queue is full.
-pub fn ShedQueue.push(edit self, take item: T) -> List<Drop<T>> {
-  if @waiting.size >= @settings.capacity { return [Drop { item, reason: :refused }] }
-  @waiting.push_back(item)
-  []
-}
+// Adds an item, and returns the items that were dropped, oldest first. If the queue is still full
+// once the expired ones have gone, the new item is handed back too.
+pub fn ShedQueue.push(edit self, take item: T, now: MonotonicTime) -> List<Drop<T>> {
+  var drops = @expire(now)
+  if @waiting.size < @settings.capacity {
+    @waiting.push_back(Entry { item, arrived: @time })
+  } else {
+    drops.push(Drop { item, reason: :refused })
+  }
 
-// Returns the next item to work on, if there is one.
-pub fn ShedQueue.pop(edit self) -> T? { @waiting.pop_front() }
-
-// Hands back every item, oldest first, as for a shutdown. The queue can still be used.
-pub fn ShedQueue.drain(edit self) -> List<Drop<T>> {
-  var drops = List<Drop<T>>()
-  while @waiting.pop_front() is some(item) { drops.push(Drop { item, reason: :drained }) }
   drops
 }
+
+// Returns the next item to work on, if there is one, and the items that were dropped, oldest first.
+pub fn ShedQueue.pop(edit self, now: MonotonicTime) -> (T?, List<Drop<T>>) {
+  drops = @expire(now)
+  Entry { item, .. } = @waiting.pop_front() else return (none, drops)
+  (item, drops)
+}
+
+// Hands back the items that have waited too long, oldest first. `push` and `pop` both begin with
+// this, so call it from a timer only if drops have to be noticed while neither is being called.
+pub fn ShedQueue.expire(edit self, now: MonotonicTime) -> List<Drop<T>> {
+  @time = max(@time, now)
+  var drops = List<Drop<T>>()
+  while @waiting.first() is some(oldest) and @time - oldest.arrived >= @settings.timeout {
+    drops.push(drop_oldest(edit @waiting, :expired))
+  }
+
+  drops
+}
+
+// Hands back every item, oldest first, as for a shutdown. The queue can still be used.
+pub fn ShedQueue.drain(edit self) -> List<Drop<T>> { drop_all(replace(edit @waiting, Deque())) }
 
 // Drains the queue and uses it up. A queue of `must finish` items has to end this way.
 pub fn ShedQueue.close(take self) -> List<Drop<T>> {
   ShedQueue { waiting, .. } = take self
+  drop_all(waiting)
+}
+
+fn drop_oldest<T: Owned + Any>(edit waiting: Deque<Entry<T>>, reason: Reason) -> Drop<T> {
+  require not waiting.is_empty()
+
+  Entry { item, .. } = waiting.remove(0)
+  Drop { item, reason }
+}
+
+fn drop_all<T: Owned + Any>(take waiting: Deque<Entry<T>>) -> List<Drop<T>> {
   var drops = List<Drop<T>>()
-  for item in take waiting.into_list() { drops.push(Drop { item, reason: :drained }) }
+  for Entry { item, .. } in take waiting.into_list() { drops.push(Drop { item, reason: :drained }) }
   drops
 }

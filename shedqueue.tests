@@ -1,9 +1,11 @@
-const usual = Settings { capacity: 3 }
+const usual = Settings { capacity: 3, timeout: 500ms }
 
-// A queue that has been given these items.
+fn at(elapsed: Duration) -> MonotonicTime { MonotonicTime.distant_past() + 1h + elapsed }
+
+// A queue that was given these items at time 0.
 fn queue_of(items: [Int], settings: Settings = usual) -> ShedQueue<Int> {
   var queue = ShedQueue<Int>.new(settings)
-  for item in items { expect queue.push(item) == [] }
+  for item in items { expect queue.push(item, at(0ms)) == [] }
   queue
 }
 
@@ -11,25 +13,60 @@ fn drop(item: Int, reason: Reason) -> Drop<Int> { Drop { item, reason } }
 
 test "items leave in arrival order" {
   var queue = queue_of([1, 2, 3])
-  for item in [1, 2, 3] { expect queue.pop() == item }
-  expect queue.pop() is none
+  for item in [1, 2, 3] { expect queue.pop(at(1ms)) == (item, []) }
+  expect queue.pop(at(1ms)) == (none, [])
 }
 
 test "a full queue hands the newcomer back" {
   var queue = queue_of([1, 2, 3])
-  expect queue.push(4) == [drop(4, :refused)]
+  expect queue.push(4, at(1ms)) == [drop(4, :refused)]
   expect queue.size() == 3
+}
+
+test "an item expires at the instant that its timeout ends" {
+  var queue = queue_of([1, 2], Settings { ..usual, timeout: 50ms })
+  expect queue.pop(at(50ms - 1us)) == (1, [])
+  expect queue.pop(at(50ms)) == (none, [drop(2, :expired)])
+}
+
+test "expired items make room in a full queue" {
+  var queue = queue_of([1, 2, 3])
+  expect queue.push(4, at(500ms)) == [drop(1, :expired), drop(2, :expired), drop(3, :expired)]
+  expect queue.pop(at(501ms)) == (4, [])
+}
+
+test "a timer can collect the expired items, and leave the rest" {
+  var queue = queue_of([1], Settings { ..usual, timeout: 50ms })
+  expect queue.push(2, at(10ms)) == []
+  expect queue.expire(at(55ms)) == [drop(1, :expired)]
+  expect queue.expire(at(55ms)) == [] and queue.size() == 1
+}
+
+test "a time that runs backwards is taken to be the latest one" {
+  var queue = queue_of([], Settings { ..usual, timeout: 50ms })
+  expect queue.push(1, at(100ms)) == [] and queue.push(2, at(0ms)) == []
+  expect queue.pop(at(20ms)) == (1, []) and queue.time == at(100ms)
+  expect queue.expire(at(149ms)) == []
+  expect queue.expire(at(150ms)) == [drop(2, :expired)]
+}
+
+test "times may be as far apart as their type allows" {
+  var queue = ShedQueue<Int>.new(usual)
+  expect queue.push(1, MonotonicTime.distant_past()) == []
+  expect queue.push(2, MonotonicTime.distant_future()) == [drop(1, :expired)]
+  expect queue.pop(MonotonicTime.distant_future()) == (2, [])
 }
 
 test "draining hands back every item, and leaves the queue usable" {
   var queue = queue_of([1, 2])
   expect queue.drain() == [drop(1, :drained), drop(2, :drained)]
-  expect queue.push(3) == []
+  expect queue.push(3, at(1ms)) == []
   expect queue.close() == [drop(3, :drained)]
 }
 
 test "settings that make no sense are refused" {
   expect ShedQueue<Int>.new(Settings { ..usual, capacity: each(0, -1) }) fails :no_capacity
+  expect ShedQueue<Int>.new(Settings { ..usual, timeout: each(0s, -1s) }) fails :no_timeout
 }
 
 test "a huge capacity takes no memory" {
@@ -46,7 +83,8 @@ fn Request.answer(take self) -> Int {
 test "an item can be one that mustn't be copied or forgotten" {
   var queue = ShedQueue<Request>.new(Settings { ..usual, capacity: 1 }), answered = List<Int>()
   for id in [1, 2] {
-    for Drop { item, .. } in take queue.push(Request { id }) { answered.push(item.answer()) }
+    drops = queue.push(Request { id }, at(0ms))
+    for Drop { item, .. } in take drops { answered.push(item.answer()) }
   }
 
   for Drop { item, .. } in take queue.close() { answered.push(item.answer()) }
