@@ -9,12 +9,17 @@ pub module
 pub data Settings {
   // The most items that may wait at once. Memory is only taken as they arrive.
   capacity: Int,
+  // Overload starts once the oldest item's wait has stayed above `target` for a whole `interval`.
+  target: Duration,
+  interval: Duration,
   // An item expires once it has waited this long.
   timeout: Duration,
 }
 
 pub table SettingsError | message: Str {
   no_capacity           | "capacity must be at least 1"
+  negative_target       | "target can't be negative"
+  no_interval           | "interval must be more than zero"
   no_timeout            | "timeout must be more than zero"
 }
 
@@ -41,12 +46,19 @@ pub unique type ShedQueue<T: Owned + Any> {
   pub readonly settings: Settings,
   // The latest time that any call has given.
   pub readonly time: MonotonicTime = MonotonicTime.distant_past(),
+  // Whether the queue was overloaded as of `time`. It stays so until it's empty.
+  pub readonly is_overloaded: Bool = false,
+  // While items are waiting, the oldest wait has been above the target ever since
+  // `backlog_start + target`. That stands in for a record of every wait in the last interval.
+  backlog_start: MonotonicTime = MonotonicTime.distant_past(),
   // The oldest is at the front, so the items that have expired are all there.
   waiting: Deque<Entry<T>> = Deque(),
 }
 
 pub fn ShedQueue.new(settings: Settings) -> ShedQueue<T> fails SettingsError {
   if settings.capacity < 1 { fail :no_capacity }
+  if settings.target < 0s { fail :negative_target }
+  if settings.interval <= 0s { fail :no_interval }
   if settings.timeout <= 0s { fail :no_timeout }
   ShedQueue { settings }
 }
@@ -60,6 +72,7 @@ pub fn ShedQueue.push(edit self, take item: T, now: MonotonicTime) -> List<Drop<
   var drops = @expire(now)
   if @waiting.size < @settings.capacity {
     @waiting.push_back(Entry { item, arrived: @time })
+    @track_backlog()
   } else {
     drops.push(Drop { item, reason: :refused })
   }
@@ -71,6 +84,7 @@ pub fn ShedQueue.push(edit self, take item: T, now: MonotonicTime) -> List<Drop<
 pub fn ShedQueue.pop(edit self, now: MonotonicTime) -> (T?, List<Drop<T>>) {
   drops = @expire(now)
   Entry { item, .. } = @waiting.pop_front() else return (none, drops)
+  @track_backlog()
   (item, drops)
 }
 
@@ -78,21 +92,42 @@ pub fn ShedQueue.pop(edit self, now: MonotonicTime) -> (T?, List<Drop<T>>) {
 // this, so call it from a timer only if drops have to be noticed while neither is being called.
 pub fn ShedQueue.expire(edit self, now: MonotonicTime) -> List<Drop<T>> {
   @time = max(@time, now)
+
+  // Between calls the oldest wait only grows, so looking now, before anything leaves, misses no
+  // interval that has ended since the last call.
+  if not @waiting.is_empty() and @time - @backlog_start - @settings.target > @settings.interval {
+    @is_overloaded = true
+  }
+
   var drops = List<Drop<T>>()
   while @waiting.first() is some(oldest) and @time - oldest.arrived >= @settings.timeout {
     drops.push(drop_oldest(edit @waiting, :expired))
   }
 
+  @track_backlog()
   drops
 }
 
 // Hands back every item, oldest first, as for a shutdown. The queue can still be used.
-pub fn ShedQueue.drain(edit self) -> List<Drop<T>> { drop_all(replace(edit @waiting, Deque())) }
+pub fn ShedQueue.drain(edit self) -> List<Drop<T>> {
+  @is_overloaded = false
+  drop_all(replace(edit @waiting, Deque()))
+}
 
 // Drains the queue and uses it up. A queue of `must finish` items has to end this way.
 pub fn ShedQueue.close(take self) -> List<Drop<T>> {
   ShedQueue { waiting, .. } = take self
   drop_all(waiting)
+}
+
+// Call this whenever the oldest item may have changed.
+fn ShedQueue.track_backlog(edit self) {
+  match @waiting.first() {
+    none => @is_overloaded = false
+    some(oldest) => if @time - oldest.arrived <= @settings.target {
+      @backlog_start = oldest.arrived
+    }
+  }
 }
 
 fn drop_oldest<T: Owned + Any>(edit waiting: Deque<Entry<T>>, reason: Reason) -> Drop<T> {

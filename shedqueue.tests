@@ -1,4 +1,4 @@
-const usual = Settings { capacity: 3, timeout: 500ms }
+const usual = Settings { capacity: 3, target: 5ms, interval: 100ms, timeout: 500ms }
 
 fn at(elapsed: Duration) -> MonotonicTime { MonotonicTime.distant_past() + 1h + elapsed }
 
@@ -42,6 +42,49 @@ test "a timer can collect the expired items, and leave the rest" {
   expect queue.expire(at(55ms)) == [] and queue.size() == 1
 }
 
+test "overload starts once the wait has been above the target for a whole interval" {
+  var queue = queue_of([1])
+  expect queue.push(2, at(100ms)) == []
+  _ = queue.expire(at(105ms))
+  expect not queue.is_overloaded
+  _ = queue.expire(at(105ms + 1us))
+  expect queue.is_overloaded
+}
+
+test "a backlog that's being served too slowly is overload" {
+  // No item waits for more than 20ms, but the oldest has always waited for at least 10ms.
+  var queue = queue_of([0])
+  expect queue.push(1, at(10ms)) == []
+  for n in 2..=10 {
+    expect queue.pop(at(n * 10ms)) == (n - 2, []) and queue.push(n, at(n * 10ms)) == []
+    expect not queue.is_overloaded
+  }
+
+  _ = queue.expire(at(106ms))
+  expect queue.is_overloaded
+}
+
+test "a queue that's never empty isn't overloaded if its wait keeps falling to the target" {
+  var queue = queue_of([0])
+  for n in 1..100 {
+    expect queue.push(n, at(n * 90ms)) == []
+    expect queue.pop(at(n * 90ms + 5ms)) == (n - 1, []) and not queue.is_overloaded
+  }
+}
+
+test "an instant of being empty starts the interval again" {
+  var queue = queue_of([1])
+  expect queue.pop(at(100ms)) == (1, []) and queue.push(2, at(100ms)) == []
+  expect queue.push(3, at(205ms)) == [] and not queue.is_overloaded
+}
+
+test "a long idle time isn't overload" {
+  var queue = queue_of([1])
+  expect queue.pop(at(50ms)) == (1, [])
+  expect queue.push(2, at(24h)) == [] and queue.push(3, at(24h)) == []
+  expect queue.pop(at(24h + 50ms)) == (2, []) and not queue.is_overloaded
+}
+
 test "a time that runs backwards is taken to be the latest one" {
   var queue = queue_of([], Settings { ..usual, timeout: 50ms })
   expect queue.push(1, at(100ms)) == [] and queue.push(2, at(0ms)) == []
@@ -66,6 +109,8 @@ test "draining hands back every item, and leaves the queue usable" {
 
 test "settings that make no sense are refused" {
   expect ShedQueue<Int>.new(Settings { ..usual, capacity: each(0, -1) }) fails :no_capacity
+  expect ShedQueue<Int>.new(Settings { ..usual, target: -1us }) fails :negative_target
+  expect ShedQueue<Int>.new(Settings { ..usual, interval: each(0s, -1s) }) fails :no_interval
   expect ShedQueue<Int>.new(Settings { ..usual, timeout: each(0s, -1s) }) fails :no_timeout
 }
 
