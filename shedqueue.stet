@@ -14,6 +14,8 @@ pub data Settings {
   interval: Duration,
   // An item expires once it has waited this long.
   timeout: Duration,
+  // Under overload, an item is shed once it has waited this long. It's at most `timeout`.
+  overload_timeout: Duration,
 }
 
 pub table SettingsError | message: Str {
@@ -21,6 +23,7 @@ pub table SettingsError | message: Str {
   negative_target       | "target can't be negative"
   no_interval           | "interval must be more than zero"
   no_timeout            | "timeout must be more than zero"
+  bad_overload_timeout  | "overload_timeout must be more than zero, and at most timeout"
 }
 
 SettingsError is Shown {
@@ -31,8 +34,12 @@ SettingsError is Shown {
 pub type Reason =
   // It waited for the whole `timeout`.
   | expired
-  // It arrived at a full queue, and was never accepted.
+  // It waited for `overload_timeout`, though not for `timeout`, and the queue was overloaded.
+  | shed
+  // It arrived at a full queue that wasn't overloaded, and was never accepted.
   | refused
+  // It was the oldest item in a full, overloaded queue, and gave its place to a new one.
+  | displaced
   // It was still waiting when the queue was drained or closed.
   | drained
 
@@ -60,6 +67,7 @@ pub fn ShedQueue.new(settings: Settings) -> ShedQueue<T> fails SettingsError {
   if settings.target < 0s { fail :negative_target }
   if settings.interval <= 0s { fail :no_interval }
   if settings.timeout <= 0s { fail :no_timeout }
+  if not (0s < settings.overload_timeout <= settings.timeout) { fail :bad_overload_timeout }
   ShedQueue { settings }
 }
 
@@ -67,23 +75,30 @@ pub fn ShedQueue.new(settings: Settings) -> ShedQueue<T> fails SettingsError {
 pub fn ShedQueue.size(self) -> Size { @waiting.size }
 
 // Adds an item, and returns the items that were dropped, oldest first. If the queue is still full
-// once the expired ones have gone, the new item is handed back too.
+// once the expired ones have gone, it also drops the item that it would have served last. That's
+// the new one, or under overload the oldest.
 pub fn ShedQueue.push(edit self, take item: T, now: MonotonicTime) -> List<Drop<T>> {
   var drops = @expire(now)
-  if @waiting.size < @settings.capacity {
-    @waiting.push_back(Entry { item, arrived: @time })
-    @track_backlog()
-  } else {
-    drops.push(Drop { item, reason: :refused })
+  if @waiting.size >= @settings.capacity {
+    if not @is_overloaded {
+      drops.push(Drop { item, reason: :refused })
+      return drops
+    }
+
+    drops.push(drop_oldest(edit @waiting, :displaced))
   }
 
+  @waiting.push_back(Entry { item, arrived: @time })
+  @track_backlog()
   drops
 }
 
 // Returns the next item to work on, if there is one, and the items that were dropped, oldest first.
+// The next item is the oldest that hasn't expired, or under overload the newest.
 pub fn ShedQueue.pop(edit self, now: MonotonicTime) -> (T?, List<Drop<T>>) {
   drops = @expire(now)
-  Entry { item, .. } = @waiting.pop_front() else return (none, drops)
+  next = if @is_overloaded { @waiting.pop_back() } else { @waiting.pop_front() }
+  Entry { item, .. } = take next else return (none, drops)
   @track_backlog()
   (item, drops)
 }
@@ -100,8 +115,10 @@ pub fn ShedQueue.expire(edit self, now: MonotonicTime) -> List<Drop<T>> {
   }
 
   var drops = List<Drop<T>>()
-  while @waiting.first() is some(oldest) and @time - oldest.arrived >= @settings.timeout {
-    drops.push(drop_oldest(edit @waiting, :expired))
+  timeout = if @is_overloaded { @settings.overload_timeout } else { @settings.timeout }
+  while @waiting.first() is some(oldest) and @time - oldest.arrived >= timeout {
+    reason: Reason = if @time - oldest.arrived >= @settings.timeout { :expired } else { :shed }
+    drops.push(drop_oldest(edit @waiting, reason))
   }
 
   @track_backlog()

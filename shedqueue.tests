@@ -1,4 +1,10 @@
-const usual = Settings { capacity: 3, target: 5ms, interval: 100ms, timeout: 500ms }
+const usual = Settings {
+  capacity: 3,
+  target: 5ms,
+  interval: 100ms,
+  timeout: 500ms,
+  overload_timeout: 20ms,
+}
 
 fn at(elapsed: Duration) -> MonotonicTime { MonotonicTime.distant_past() + 1h + elapsed }
 
@@ -85,6 +91,59 @@ test "a long idle time isn't overload" {
   expect queue.pop(at(24h + 50ms)) == (2, []) and not queue.is_overloaded
 }
 
+// A queue that shed item 1 at 110ms, and holds 2 and 3, which arrived at 100ms.
+fn overloaded_queue() -> ShedQueue<Int> {
+  var queue = queue_of([1])
+  expect queue.push(2, at(100ms)) == [] and queue.push(3, at(100ms)) == []
+  expect queue.expire(at(110ms)) == [drop(1, :shed)] and queue.is_overloaded
+  queue
+}
+
+test "overload serves the newest first, until the queue is empty" {
+  var queue = overloaded_queue()
+  expect queue.push(4, at(111ms)) == []
+  for item in [4, 3, 2] {
+    expect queue.is_overloaded and queue.pop(at(112ms)) == (item, [])
+  }
+
+  expect not queue.is_overloaded
+
+  // Arrival order and the long timeout are back.
+  expect queue.push(5, at(112ms)) == [] and queue.push(6, at(112ms)) == []
+  expect queue.pop(at(200ms)) == (5, [])
+}
+
+test "overload sheds an item at the instant that the shorter timeout ends" {
+  var queue = overloaded_queue()
+  expect queue.pop(at(120ms - 1us)) == (3, [])
+  expect queue.pop(at(120ms)) == (none, [drop(2, :shed)]) and not queue.is_overloaded
+}
+
+test "overload lasts while the remaining items are within the target" {
+  var queue = overloaded_queue()
+  expect queue.push(4, at(119ms)) == []
+  expect queue.push(5, at(120ms)) == [drop(2, :shed), drop(3, :shed)]
+  expect queue.pop(at(121ms)) == (5, []) and queue.is_overloaded
+}
+
+test "a full, overloaded queue gives the oldest item's place to the newcomer" {
+  var queue = overloaded_queue()
+  expect queue.push(4, at(111ms)) == [] and queue.push(5, at(111ms)) == [drop(2, :displaced)]
+  expect queue.pop(at(111ms)) == (5, [])
+}
+
+test "one call can find overload, shed the whole backlog and recover" {
+  var queue = queue_of([1])
+  expect queue.push(2, at(100ms)) == []
+  expect queue.push(3, at(500ms)) == [drop(1, :expired), drop(2, :shed)]
+  expect not queue.is_overloaded and queue.size() == 1
+}
+
+test "draining ends overload" {
+  var queue = overloaded_queue()
+  expect queue.drain() == [drop(2, :drained), drop(3, :drained)] and not queue.is_overloaded
+}
+
 test "a time that runs backwards is taken to be the latest one" {
   var queue = queue_of([], Settings { ..usual, timeout: 50ms })
   expect queue.push(1, at(100ms)) == [] and queue.push(2, at(0ms)) == []
@@ -112,6 +171,9 @@ test "settings that make no sense are refused" {
   expect ShedQueue<Int>.new(Settings { ..usual, target: -1us }) fails :negative_target
   expect ShedQueue<Int>.new(Settings { ..usual, interval: each(0s, -1s) }) fails :no_interval
   expect ShedQueue<Int>.new(Settings { ..usual, timeout: each(0s, -1s) }) fails :no_timeout
+
+  overload_timeout = each(0s, 501ms)
+  expect ShedQueue<Int>.new(Settings { ..usual, overload_timeout }) fails :bad_overload_timeout
 }
 
 test "a huge capacity takes no memory" {
