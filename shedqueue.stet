@@ -6,6 +6,8 @@
 
 pub module
 
+import ./detector { Detector }
+
 pub data Settings {
   // The most items that may wait at once. Memory is only taken as they arrive.
   capacity: Int,
@@ -53,11 +55,7 @@ pub unique type ShedQueue<T: Owned + Any> {
   pub readonly settings: Settings,
   // The latest time that any call has given.
   pub readonly time: MonotonicTime = MonotonicTime.distant_past(),
-  // Whether the queue was overloaded as of `time`. It stays so until it's empty.
-  pub readonly is_overloaded: Bool = false,
-  // While items are waiting, the oldest wait has been above the target ever since
-  // `backlog_start + target`. That stands in for a record of every wait in the last interval.
-  backlog_start: MonotonicTime = MonotonicTime.distant_past(),
+  detector: Detector = Detector.new(),
   // The oldest is at the front, so the items that have expired are all there.
   waiting: Deque<Entry<T>> = Deque(),
 }
@@ -74,13 +72,16 @@ pub fn ShedQueue.new(settings: Settings) -> ShedQueue<T> fails SettingsError {
 // The number of items that are waiting, including any that have expired since the last call.
 pub fn ShedQueue.size(self) -> Size { @waiting.size }
 
+// Whether the queue was overloaded when the last call ended. It stays so until it's empty.
+pub fn ShedQueue.is_overloaded(self) -> Bool { @detector.is_overloaded }
+
 // Adds an item, and returns the items that were dropped, oldest first. If the queue is still full
 // once the expired ones have gone, it also drops the item that it would have served last. That's
 // the new one, or under overload the oldest.
 pub fn ShedQueue.push(edit self, take item: T, now: MonotonicTime) -> List<Drop<T>> {
   var drops = @expire(now)
   if @waiting.size >= @settings.capacity {
-    if not @is_overloaded {
+    if not @detector.is_overloaded {
       drops.push(Drop { item, reason: :refused })
       return drops
     }
@@ -89,7 +90,7 @@ pub fn ShedQueue.push(edit self, take item: T, now: MonotonicTime) -> List<Drop<
   }
 
   @waiting.push_back(Entry { item, arrived: @time })
-  @track_backlog()
+  @detector.observe(@waiting.first()?.arrived, @time, @settings.target)
   drops
 }
 
@@ -97,9 +98,9 @@ pub fn ShedQueue.push(edit self, take item: T, now: MonotonicTime) -> List<Drop<
 // The next item is the oldest that hasn't expired, or under overload the newest.
 pub fn ShedQueue.pop(edit self, now: MonotonicTime) -> (T?, List<Drop<T>>) {
   drops = @expire(now)
-  next = if @is_overloaded { @waiting.pop_back() } else { @waiting.pop_front() }
+  next = if @detector.is_overloaded { @waiting.pop_back() } else { @waiting.pop_front() }
   Entry { item, .. } = take next else return (none, drops)
-  @track_backlog()
+  @detector.observe(@waiting.first()?.arrived, @time, @settings.target)
   (item, drops)
 }
 
@@ -107,27 +108,24 @@ pub fn ShedQueue.pop(edit self, now: MonotonicTime) -> (T?, List<Drop<T>>) {
 // this, so call it from a timer only if drops have to be noticed while neither is being called.
 pub fn ShedQueue.expire(edit self, now: MonotonicTime) -> List<Drop<T>> {
   @time = max(@time, now)
-
-  // Between calls the oldest wait only grows, so looking now, before anything leaves, misses no
-  // interval that has ended since the last call.
-  if not @waiting.is_empty() and @time - @backlog_start - @settings.target > @settings.interval {
-    @is_overloaded = true
+  if not @waiting.is_empty() {
+    @detector.advance(@time, @settings.target, @settings.interval)
   }
 
   var drops = List<Drop<T>>()
-  timeout = if @is_overloaded { @settings.overload_timeout } else { @settings.timeout }
+  timeout = if @detector.is_overloaded { @settings.overload_timeout } else { @settings.timeout }
   while @waiting.first() is some(oldest) and @time - oldest.arrived >= timeout {
     reason: Reason = if @time - oldest.arrived >= @settings.timeout { :expired } else { :shed }
     drops.push(drop_oldest(edit @waiting, reason))
   }
 
-  @track_backlog()
+  @detector.observe(@waiting.first()?.arrived, @time, @settings.target)
   drops
 }
 
 // Hands back every item, oldest first, as for a shutdown. The queue can still be used.
 pub fn ShedQueue.drain(edit self) -> List<Drop<T>> {
-  @is_overloaded = false
+  @detector = Detector.new()
   drop_all(replace(edit @waiting, Deque()))
 }
 
@@ -135,16 +133,6 @@ pub fn ShedQueue.drain(edit self) -> List<Drop<T>> {
 pub fn ShedQueue.close(take self) -> List<Drop<T>> {
   ShedQueue { waiting, .. } = take self
   drop_all(waiting)
-}
-
-// Call this whenever the oldest item may have changed.
-fn ShedQueue.track_backlog(edit self) {
-  match @waiting.first() {
-    none => @is_overloaded = false
-    some(oldest) => if @time - oldest.arrived <= @settings.target {
-      @backlog_start = oldest.arrived
-    }
-  }
 }
 
 fn drop_oldest<T: Owned + Any>(edit waiting: Deque<Entry<T>>, reason: Reason) -> Drop<T> {

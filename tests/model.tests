@@ -121,7 +121,7 @@ fn compare(limits: Limits, steps: [Step]) -> Set<Reason> {
     }
 
     expect drops == replace(edit model.drops, [])
-    expect queue.size() == model.waiters.size and queue.is_overloaded == model.is_overloaded
+    expect queue.size() == model.waiters.size and queue.is_overloaded() == model.is_overloaded
     reasons.extend(drops.map(drop => drop.reason))
   }
 
