@@ -6,6 +6,8 @@
 
 pub module
 
+must only panic explicitly
+
 import ./detector { Detector }
 
 pub data Settings {
@@ -48,7 +50,8 @@ pub type Reason =
 // An item that's handed back without being delivered.
 pub data Drop<T: Owned + Any> { item: T, reason: Reason }
 
-type Entry<T: Owned + Any> { item: T, arrived: MonotonicTime }
+// A waiting item. It's public only so that claims can speak of it.
+pub data Entry<T: Owned + Any> { item: T, arrived: MonotonicTime }
 
 // The type is unique, since a copy of a queue would deliver each item a second time.
 pub unique type ShedQueue<T: Owned + Any> {
@@ -59,8 +62,24 @@ pub unique type ShedQueue<T: Owned + Any> {
   // The oldest is at the front, so the items that have expired are all there.
   waiting: Deque<Entry<T>> = Deque(),
 }
+  claim @settings.are_valid() and @waiting.size <= @settings.capacity
+  claim is_in_arrival_order(@entries()) and every entry in @entries() { entry.arrived <= @time }
+
+  // Nothing that's left after a call has waited too long.
+  claim every entry in @entries() { @time - entry.arrived < @timeout_at(@time) }
+
+  // The detector is up to date with the oldest item.
+  claim if @entries().first() is some(oldest) {
+    @detector.backlog_start <= oldest.arrived
+      and (@time - oldest.arrived > @settings.target or @detector.backlog_start == oldest.arrived)
+  }
+
+  claim @detector.is_overloaded == @is_overloaded_at(@time)
 
 pub fn ShedQueue.new(settings: Settings) -> ShedQueue<T> fails SettingsError {
+  claim succeeds == settings.are_valid()
+  claim if succeeds { result.settings == settings and result.entries().is_empty() }
+
   if settings.capacity < 1 { fail :no_capacity }
   if settings.target < 0s { fail :negative_target }
   if settings.interval <= 0s { fail :no_interval }
@@ -79,6 +98,23 @@ pub fn ShedQueue.is_overloaded(self) -> Bool { @detector.is_overloaded }
 // once the expired ones have gone, it also drops the item that it would have served last. That's
 // the new one, or under overload the oldest.
 pub fn ShedQueue.push(edit self, take item: T, now: MonotonicTime) -> List<Drop<T>> {
+  spec stale = (old self).stale_count(now)
+  spec fresh = (old self).entries()[stale..]
+  spec entry = Entry { item: old item, arrived: max(old @time, now) }
+
+  claim @time == max(old @time, now) and @settings == old @settings
+  claim (old self).are_stale_drops(result[..stale], now)
+  claim @is_overloaded() == ((old self).is_overloaded_at(now) and not fresh.is_empty())
+  claim if fresh.size < @settings.capacity {
+    result.size == stale and identical(@entries(), fresh + [entry])
+  } else if @is_overloaded() {
+    identical(result[stale..], [Drop { item: fresh[0].item, reason: :displaced }])
+      and identical(@entries(), fresh[1..] + [entry])
+  } else {
+    identical(result[stale..], [Drop { item: old item, reason: :refused }])
+      and identical(@entries(), fresh)
+  }
+
   var drops = @expire(now)
   if @waiting.size >= @settings.capacity {
     if not @detector.is_overloaded {
@@ -97,6 +133,18 @@ pub fn ShedQueue.push(edit self, take item: T, now: MonotonicTime) -> List<Drop<
 // Returns the next item to work on, if there is one, and the items that were dropped, oldest first.
 // The next item is the oldest that hasn't expired, or under overload the newest.
 pub fn ShedQueue.pop(edit self, now: MonotonicTime) -> (T?, List<Drop<T>>) {
+  spec fresh = (old self).entries()[(old self).stale_count(now)..]
+
+  claim @time == max(old @time, now) and @settings == old @settings
+  claim (old self).are_stale_drops(result.1, now)
+  claim @is_overloaded() == ((old self).is_overloaded_at(now) and fresh.size > 1)
+  claim if fresh.is_empty() {
+    result.0 is none and @entries().is_empty()
+  } else {
+    next = if (old self).is_overloaded_at(now) { fresh.size - 1 } else { 0 }
+    identical(result.0, some(fresh[next].item)) and identical(@entries(), fresh.without(next))
+  }
+
   drops = @expire(now)
   next = if @detector.is_overloaded { @waiting.pop_back() } else { @waiting.pop_front() }
   Entry { item, .. } = take next else return (none, drops)
@@ -107,6 +155,11 @@ pub fn ShedQueue.pop(edit self, now: MonotonicTime) -> (T?, List<Drop<T>>) {
 // Hands back the items that have waited too long, oldest first. `push` and `pop` both begin with
 // this, so call it from a timer only if drops have to be noticed while neither is being called.
 pub fn ShedQueue.expire(edit self, now: MonotonicTime) -> List<Drop<T>> {
+  claim @time == max(old @time, now) and @settings == old @settings
+  claim (old self).are_stale_drops(result, now)
+  claim identical(@entries(), (old self).entries()[result.size..])
+  claim @is_overloaded() == ((old self).is_overloaded_at(now) and not @entries().is_empty())
+
   @time = max(@time, now)
   if not @waiting.is_empty() {
     @detector.advance(@time, @settings.target, @settings.interval)
@@ -115,6 +168,10 @@ pub fn ShedQueue.expire(edit self, now: MonotonicTime) -> List<Drop<T>> {
   var drops = List<Drop<T>>()
   timeout = if @detector.is_overloaded { @settings.overload_timeout } else { @settings.timeout }
   while @waiting.first() is some(oldest) and @time - oldest.arrived >= timeout {
+    invariant drops.size <= (old self).entries().size
+    invariant identical(@waiting.items(), (old self).entries()[drops.size..])
+    invariant every i, drop in drops { (old self).is_stale_drop(drop, i, now) }
+
     reason: Reason = if @time - oldest.arrived >= @settings.timeout { :expired } else { :shed }
     drops.push(drop_oldest(edit @waiting, reason))
   }
@@ -125,12 +182,17 @@ pub fn ShedQueue.expire(edit self, now: MonotonicTime) -> List<Drop<T>> {
 
 // Hands back every item, oldest first, as for a shutdown. The queue can still be used.
 pub fn ShedQueue.drain(edit self) -> List<Drop<T>> {
+  claim are_drained(result, (old self).entries())
+  claim @entries().is_empty() and @time == old @time and @settings == old @settings
+
   @detector = Detector.new()
   drop_all(replace(edit @waiting, Deque()))
 }
 
 // Drains the queue and uses it up. A queue of `must finish` items has to end this way.
 pub fn ShedQueue.close(take self) -> List<Drop<T>> {
+  claim are_drained(result, (old self).entries())
+
   ShedQueue { waiting, .. } = take self
   drop_all(waiting)
 }
@@ -146,4 +208,57 @@ fn drop_all<T: Owned + Any>(take waiting: Deque<Entry<T>>) -> List<Drop<T>> {
   var drops = List<Drop<T>>()
   for Entry { item, .. } in take waiting.into_list() { drops.push(Drop { item, reason: :drained }) }
   drops
+}
+
+// The claims above are written in terms of these definitions, which are never compiled.
+
+pub spec fn Settings.are_valid(self) -> Bool {
+  @capacity >= 1 and @target >= 0s and @interval > 0s and 0s < @overload_timeout <= @timeout
+}
+
+// What's waiting, from the first that was accepted to the last.
+pub spec fn ShedQueue.entries(self) -> List<Entry<T>> { @waiting.items() }
+
+// Whether a call at `now` would find the queue overloaded, before it drops anything.
+pub spec fn ShedQueue.is_overloaded_at(self, now: MonotonicTime) -> Bool {
+  late_for = max(@time, now) - @detector.backlog_start - @settings.target
+  not @entries().is_empty() and (@detector.is_overloaded or late_for > @settings.interval)
+}
+
+pub spec fn ShedQueue.timeout_at(self, now: MonotonicTime) -> Duration {
+  if @is_overloaded_at(now) { @settings.overload_timeout } else { @settings.timeout }
+}
+
+// How many items would have waited too long by `now`.
+pub spec fn ShedQueue.stale_count(self, now: MonotonicTime) -> Int {
+  first_fresh = @entries().find_where(entry => max(@time, now) - entry.arrived < @timeout_at(now))
+  first_fresh else @entries().size
+}
+
+// Whether `drops` are all the items that have waited too long by `now`, oldest first.
+pub spec fn ShedQueue.are_stale_drops(self, drops: [Drop<T>], now: MonotonicTime) -> Bool {
+  drops.size == @stale_count(now) and every i, drop in drops { @is_stale_drop(drop, i, now) }
+}
+
+// Whether `drop` is the item at `index`, which has waited too long, with the true reason.
+spec fn ShedQueue.is_stale_drop(self, drop: Drop<T>, index: Int, now: MonotonicTime) -> Bool {
+  entry = @entries().get(index) else return false
+  waited = max(@time, now) - entry.arrived
+  identical(drop.item, entry.item) and match drop.reason {
+    :expired => waited >= @settings.timeout
+    :shed => @is_overloaded_at(now) and @settings.overload_timeout <= waited < @settings.timeout
+    :refused | :displaced | :drained => false
+  }
+}
+
+spec fn are_drained<T: Owned + Any>(drops: [Drop<T>], entries: [Entry<T>]) -> Bool {
+  drops.size == entries.size and every i, drop in drops {
+    identical(drop.item, entries[i].item) and drop.reason == :drained
+  }
+}
+
+spec fn is_in_arrival_order<T: Owned + Any>(entries: [Entry<T>]) -> Bool {
+  every j in 0..entries.size {
+    every i in 0..j { entries[i].arrived <= entries[j].arrived }
+  }
 }
