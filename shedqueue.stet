@@ -76,6 +76,11 @@ pub unique type ShedQueue<T: Owned + Any> {
 
   claim @detector.is_overloaded == @is_overloaded_at(@time)
 
+  // The interval only starts again if the oldest wait comes back within the target.
+  claim every pub method {
+    if @oldest_wait() > @settings.target { @backlog_start() == (old self).backlog_start() }
+  }
+
 pub fn ShedQueue.new(settings: Settings) -> ShedQueue<T> fails SettingsError {
   claim succeeds == settings.are_valid()
   claim if succeeds { result.settings == settings and result.entries().is_empty() }
@@ -90,6 +95,13 @@ pub fn ShedQueue.new(settings: Settings) -> ShedQueue<T> fails SettingsError {
 
 // The number of items that are waiting, including any that have expired since the last call.
 pub fn ShedQueue.size(self) -> Size { @waiting.size }
+
+// How long the oldest item had waited when the last call ended, or zero if the queue is empty.
+pub fn ShedQueue.oldest_wait(self) -> Duration {
+  claim result == if @entries().is_empty() { 0s } else { @time - @entries()[0].arrived }
+
+  if @waiting.first() is some(oldest) { @time - oldest.arrived } else { 0s }
+}
 
 // Whether the queue was overloaded when the last call ended. It stays so until it's empty.
 pub fn ShedQueue.is_overloaded(self) -> Bool { @detector.is_overloaded }
@@ -218,6 +230,12 @@ pub spec fn Settings.are_valid(self) -> Bool {
 
 // What's waiting, from the first that was accepted to the last.
 pub spec fn ShedQueue.entries(self) -> List<Entry<T>> { @waiting.items() }
+
+// If items are waiting, their oldest wait has been above the target since this time plus the
+// target.
+pub spec fn ShedQueue.backlog_start(self) -> MonotonicTime? {
+  if @entries().is_empty() { none } else { @detector.backlog_start }
+}
 
 // Whether a call at `now` would find the queue overloaded, before it drops anything.
 pub spec fn ShedQueue.is_overloaded_at(self, now: MonotonicTime) -> Bool {

@@ -122,6 +122,7 @@ fn compare(limits: Limits, steps: [Step]) -> Set<Reason> {
 
     expect drops == replace(edit model.drops, [])
     expect queue.size() == model.waiters.size and queue.is_overloaded() == model.is_overloaded
+    expect queue.oldest_wait() == model.oldest_wait() * 1us
     reasons.extend(drops.map(drop => drop.reason))
   }
 
