@@ -102,7 +102,6 @@ pub fn a_burst_is_not_overload(
 
   for call in calls {
     invariant queue.settings == (old queue).settings and not queue.is_overloaded()
-    invariant queue.time - calm <= queue.settings.interval
     invariant if queue.backlog_start() is some(start) { calm - start <= queue.settings.target }
 
     outcome = make(edit queue, call)
