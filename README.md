@@ -71,13 +71,14 @@ simulated server through a burst and an overload, and tests/tasks.tests shares a
   It has started once the wait has stayed above the target for an interval, and it ends exactly when
   the queue empties.
 - The queue never holds more than its capacity, and its calls never panic.
-- `push`, `pop` and `expire` take a constant number of steps, plus a constant for each drop. That's
-  by Stet's model of steps, and amortised, since a buffer that grows has to move.
 
 The claims are in shedqueue.stet and proved.stet, and are checked for items that are integers. The
 queue never looks inside an item.
 
 ## What's only tested
 Items that can't be copied, use from several tasks, and agreement with a slow model that takes the
-minimum over every recorded wait. Real speed is only measured: bench/main.stet took 17 to 18 ns a
-call on one machine, with backlogs from ten items to ten million.
+minimum over every recorded wait.
+
+Amortised constant time is only tested too. An item enters a deque once and leaves it once, though
+one call may drop many. bench/main.stet took 17 to 18 ns a call on one machine, with backlogs from
+ten items to ten million.

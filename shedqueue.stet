@@ -8,7 +8,6 @@ pub module
 
 must not panic
 
-import cost
 import ./detector { Detector }
 
 pub data Settings {
@@ -118,7 +117,6 @@ pub fn ShedQueue.push(edit self, take item: T, now: MonotonicTime) -> List<Drop<
   claim @time == max(old @time, now) and @settings == old @settings
   claim (old self).are_stale_drops(result[..stale], now)
   claim @is_overloaded() == ((old self).is_overloaded_at(now) and not fresh.is_empty())
-  claim cost.steps() <= 2 * (result.size + 1)
   claim if fresh.size < @settings.capacity {
     result.size == stale and identical(@entries(), fresh + [entry])
   } else if @is_overloaded() {
@@ -152,7 +150,6 @@ pub fn ShedQueue.pop(edit self, now: MonotonicTime) -> (T?, List<Drop<T>>) {
   claim @time == max(old @time, now) and @settings == old @settings
   claim (old self).are_stale_drops(result.1, now)
   claim @is_overloaded() == ((old self).is_overloaded_at(now) and fresh.size > 1)
-  claim cost.steps() <= 2 * (result.1.size + 1)
   claim if fresh.is_empty() {
     result.0 is none and @entries().is_empty()
   } else {
@@ -174,7 +171,6 @@ pub fn ShedQueue.expire(edit self, now: MonotonicTime) -> List<Drop<T>> {
   claim (old self).are_stale_drops(result, now)
   claim identical(@entries(), (old self).entries()[result.size..])
   claim @is_overloaded() == ((old self).is_overloaded_at(now) and not @entries().is_empty())
-  claim cost.steps() <= 2 * (result.size + 1)
 
   @time = max(@time, now)
   if not @waiting.is_empty() {

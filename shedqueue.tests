@@ -197,3 +197,20 @@ test "an item can be one that mustn't be copied or forgotten" {
   for Drop { item, .. } in take queue.close() { answered.push(item.answer()) }
   expect answered == [2, 1]
 }
+
+// If a call's work grew with the backlog, this would take some 10^11 steps and run out of time.
+test "calls stay cheap with a backlog of half a million, in both orders" {
+  backlog = 500_000
+  settings = Settings { ..usual, capacity: backlog, overload_timeout: 400ms }
+  var queue = queue_of(List.filled_by(backlog, n => n), settings)
+  for n in 0..backlog {
+    expect queue.pop(at(0ms)) == (n, []) and queue.push(backlog + n, at(0ms)) == []
+  }
+
+  for n in 0..backlog {
+    expect queue.push(-n, at(200ms)) == [drop(backlog + n, :displaced)]
+    expect queue.pop(at(200ms)) == (-n, []) and queue.push(-n, at(200ms)) == []
+  }
+
+  expect queue.expire(at(600ms)).size == backlog
+}
