@@ -70,7 +70,7 @@ simulated server through a burst and an overload, and tests/tasks.tests shares a
 - Overload doesn't start within an interval of a moment when the oldest wait was within the target.
   It has started once the wait has stayed above the target for an interval, and it ends exactly when
   the queue empties.
-- The queue never holds more than its capacity, and its calls never panic.
+- The queue never holds more than its capacity, and its calls always return, with no panic.
 
 The claims are in shedqueue.stet and proved.stet, and are checked for items that are integers. The
 queue never looks inside an item.

@@ -7,6 +7,7 @@
 pub module
 
 must not panic
+must terminate
 
 import ./detector { Detector }
 
