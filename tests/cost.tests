@@ -1,0 +1,107 @@
+// Checks that a call's work doesn't grow with the backlog, whatever the queue is doing. A run takes
+// a fraction of a second. If a call walked the backlog, it would visit over 5 * 10^11 items, which
+// is far past the limit on a test's steps. So if a run doesn't finish, mend the queue, and don't
+// add a `set_time_limit`.
+import shedqueue { Drop, Reason, Settings, ShedQueue }
+
+const backlog = 2_000_000
+const rounds = 400_000
+
+// The backlog arrives one item each microsecond, so its oldest item is about to have waited this.
+const span = backlog * 1us
+
+// The settings that keep a queue with that backlog in each of its states.
+table State           | target: Duration | interval: Duration | timeout: Duration | stale: Reason {
+  within_target       | 1h               | 1h                 | span              | :expired
+  above_target        | 0s               | 1h                 | span              | :expired
+  overloaded_shedding | 0s               | 1us                | 1h                | :shed
+  overloaded_expiring | 0s               | 1us                | span              | :expired
+}
+
+type Call = push | pop | expire
+
+fn at(micros: Int) -> MonotonicTime { MonotonicTime.distant_past() + micros * 1us }
+
+// Each item of the backlog is the microsecond in which it arrived.
+fn queue_with_backlog(state: State, capacity: Int) -> ShedQueue<Int> {
+  var queue = ShedQueue<Int>.new(Settings {
+    capacity,
+    target: state.target,
+    interval: state.interval,
+    timeout: state.timeout,
+    overload_timeout: span,
+  })
+
+  for n in 0..backlog { expect queue.push(n, at(n)).is_empty() }
+  queue
+}
+
+// Makes the same call many times, and moves the clock by `pace` microseconds before each. That many
+// items go stale each time. Every answer is checked, which shows that the intended path was taken.
+fn repeat(call: Call, state: State, capacity: Int, pace: Int) {
+  var queue = queue_with_backlog(state, capacity), oldest = 0, size = backlog
+  is_overloaded = state is :overloaded_shedding | :overloaded_expiring
+  for round in 1..=rounds {
+    clock = backlog - 1 + round * pace
+    var drops = List<Drop<Int>>()
+    while clock - oldest >= backlog {
+      drops.push(Drop { item: oldest, reason: state.stale })
+      oldest += 1
+      size -= 1
+    }
+
+    match call {
+      :push => {
+        if size < capacity {
+          size += 1
+        } else if is_overloaded {
+          drops.push(Drop { item: oldest, reason: :displaced })
+          oldest += 1
+        } else {
+          drops.push(Drop { item: -round, reason: :refused })
+        }
+
+        expect queue.push(-round, at(clock)) == drops
+      }
+      :pop => {
+        expect queue.pop(at(clock)) == (if is_overloaded { backlog - round } else { oldest }, drops)
+        if not is_overloaded { oldest += 1 }
+        size -= 1
+      }
+      :expire => expect queue.expire(at(clock)) == drops
+    }
+
+    expect queue.size() == size and queue.is_overloaded() == is_overloaded
+    expect queue.oldest_wait() == queue.time - at(oldest)
+  }
+}
+
+test "calls stay cheap while a large backlog goes stale a few items at a time" {
+  repeat(each(Call.all), each(State.all), capacity: backlog, pace: each(1, 3))
+}
+
+test "calls stay cheap on a full queue, while the clock stands still or runs backwards" {
+  repeat(each(Call.all), each(State.all), capacity: backlog, pace: each(0, -1))
+}
+
+test "pushes stay cheap while a large backlog grows" {
+  repeat(:push, each(State.all), capacity: 2 * backlog, pace: 0)
+}
+
+test "overload starts and ends cheaply, and a drain is cheap, after a large backlog has gone" {
+  var queue = queue_with_backlog(:overloaded_shedding, backlog)
+  expect queue.expire(at(2 * backlog)).size == backlog
+
+  for round in 0..rounds {
+    clock = 2 * backlog + 2 * round
+    expect queue.push(round, at(clock)) == [] and not queue.is_overloaded()
+    expect queue.expire(at(clock + 2)) == [] and queue.is_overloaded()
+
+    // A drain frees the backlog's memory, so the first half of the rounds do without one.
+    if round < rounds / 2 {
+      expect queue.pop(at(clock + 2)) == (round, [])
+    } else {
+      expect queue.drain() == [Drop { item: round, reason: :drained }]
+    }
+  }
+}
