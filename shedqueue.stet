@@ -86,6 +86,9 @@ pub fn ShedQueue.new(settings: Settings) -> ShedQueue<T> fails SettingsError {
   claim succeeds == settings.are_valid()
   claim if succeeds { result.settings == settings and result.entries().is_empty() }
 
+  // The first call's time is never taken to have run backwards.
+  claim if succeeds { result.time == MonotonicTime.distant_past() }
+
   if settings.capacity < 1 { fail :no_capacity }
   if settings.target < 0s { fail :negative_target }
   if settings.interval <= 0s { fail :no_interval }
@@ -95,7 +98,11 @@ pub fn ShedQueue.new(settings: Settings) -> ShedQueue<T> fails SettingsError {
 }
 
 // The number of items that are waiting, including any that have expired since the last call.
-pub fn ShedQueue.size(self) -> Size { @waiting.size }
+pub fn ShedQueue.size(self) -> Size {
+  claim result == @entries().size and result <= @settings.capacity
+
+  @waiting.size
+}
 
 // How long the oldest item had waited when the last call ended, or zero if the queue is empty.
 pub fn ShedQueue.oldest_wait(self) -> Duration {
@@ -105,7 +112,11 @@ pub fn ShedQueue.oldest_wait(self) -> Duration {
 }
 
 // Whether the queue was overloaded when the last call ended. It stays so until it's empty.
-pub fn ShedQueue.is_overloaded(self) -> Bool { @detector.is_overloaded }
+pub fn ShedQueue.is_overloaded(self) -> Bool {
+  claim result == @is_overloaded_at(@time)
+
+  @detector.is_overloaded
+}
 
 // Adds an item, and returns the items that were dropped, oldest first. If the queue is still full
 // once the expired ones have gone, it also drops the item that it would have served last. That's
