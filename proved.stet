@@ -1,72 +1,98 @@
-// The harms that must never happen, proved for any series of calls. The package's users can't
-// import this file, which is only here for its proofs.
-import ./shedqueue { Drop, Entry, ShedQueue }
+// The harms that must never happen, proved for any series of calls, whose times may be in any
+// order. The package's users can't import this file, which is only here for its proofs.
+import ./shedqueue { Drop, Entry, Settings, ShedQueue }
 
-// Each item is the time at which it's pushed, so its true age doesn't depend on the queue's books.
-pub type Item = MonotonicTime
+// Each item says which push it was and when that happened, so no two are alike, and its true age
+// doesn't depend on the queue's books.
+pub data Item { number: Int, pushed: MonotonicTime }
+
 pub type Action = push | pop | expire | drain
 pub data Call { action: Action, now: MonotonicTime }
 
 // What one call gave back.
 data Outcome { delivered: Item?, drops: List<Drop<Item>> }
 
-fn make(edit queue: ShedQueue<Item>, call: Call) -> Outcome {
+// A queue's user, who keeps books of their own. Every call preserves these claims, so a rule that's
+// proved of any Caller holds after any series of earlier calls.
+pub unique type Caller {
+  queue: ShedQueue<Item>,
+  // The latest time that the queue has been given.
+  clock: MonotonicTime = MonotonicTime.distant_past(),
+  pushes: Int = 0,
+}
+  claim @queue.time == @clock
+  claim every entry in @queue.entries() { entry.arrived == entry.item.pushed }
+
+pub fn Caller.new(settings: Settings) -> Caller { Caller { queue: ShedQueue.new(settings) } }
+
+fn Caller.make(edit self, call: Call) -> Outcome {
+  if call.action is not :drain { @clock = max(@clock, call.now) }
   match call.action {
-    :push => Outcome { delivered: none, drops: queue.push(call.now, call.now) }
+    :push => {
+      item = Item { number: @pushes, pushed: @clock }
+      @pushes += 1
+      Outcome { delivered: none, drops: @queue.push(item, call.now) }
+    }
     :pop => {
-      (delivered, drops) = queue.pop(call.now)
+      (delivered, drops) = @queue.pop(call.now)
       Outcome { delivered, drops }
     }
-    :expire => Outcome { delivered: none, drops: queue.expire(call.now) }
-    :drain => Outcome { delivered: none, drops: queue.drain() }
+    :expire => Outcome { delivered: none, drops: @queue.expire(call.now) }
+    :drain => Outcome { delivered: none, drops: @queue.drain() }
   }
 }
 
-// An item is never delivered once the timeout has passed since its push.
-pub fn nothing_is_delivered_late(edit queue: ShedQueue<Item>, calls: [Call]) -> Bool {
-  proved require queue.entries().is_empty()
-  proved require every call in calls { call.now >= queue.time }
-  proved require every j in 0..calls.size {
-    every i in 0..j { calls[i].now <= calls[j].now }
-  }
-
+// An item is never delivered once `timeout` has passed since its push. Nor is it delivered once
+// `overload_timeout` has, if the queue shows any sign of overload before, during or after the call.
+pub fn nothing_is_delivered_late(edit caller: Caller, calls: [Call]) -> Bool {
   claim result
 
-  for done, call in calls {
-    invariant every entry in queue.entries() { entry.item == entry.arrived }
-    invariant every later in calls[done..] { later.now >= queue.time }
+  settings = caller.queue.settings
+  for call in calls {
+    invariant caller.queue.settings == settings
 
-    outcome = make(edit queue, call)
-    if outcome.delivered is some(pushed) and call.now - pushed >= queue.settings.timeout {
-      return false
+    was_overloaded = caller.queue.is_overloaded()
+    outcome = caller.make(call)
+    item = outcome.delivered else continue
+    waited = caller.clock - item.pushed
+    if waited >= settings.timeout { return false }
+    if was_overloaded or shows_overload(caller, outcome) {
+      if waited >= settings.overload_timeout { return false }
     }
   }
 
   true
 }
 
+// Whether a call left the queue overloaded, or dropped an item as only an overloaded queue may.
+fn shows_overload(caller: Caller, outcome: Outcome) -> Bool {
+  caller.queue.is_overloaded() or outcome.drops.any(drop => drop.reason is :shed | :displaced)
+}
+
 // Any item comes back as often as it was pushed, once the queue has been closed.
-pub fn nothing_is_lost_or_doubled(take queue: ShedQueue<Item>, calls: [Call], item: Item) -> Bool {
-  proved require queue.entries().is_empty()
+pub fn nothing_is_lost_or_doubled(take caller: Caller, calls: [Call], item: Item) -> Bool {
+  proved require caller.queue.entries().is_empty()
   claim result
 
   var outstanding = 0
   for call in calls {
-    invariant outstanding == times_in(queue.entries(), item)
+    invariant outstanding == times_in(caller.queue.entries(), item)
 
-    outstanding += count_change(edit queue, call, item)
+    outstanding += count_change(edit caller, call, item)
   }
 
+  Caller { queue, .. } = take caller
   outstanding == queue.close().count(drop => drop.item == item)
 }
 
 // Makes a call, and returns how many times `item` went in, less how many times it came out.
-fn count_change(edit queue: ShedQueue<Item>, call: Call, item: Item) -> Int {
-  claim times_in(queue.entries(), item) == times_in((old queue).entries(), item) + result
+fn count_change(edit caller: Caller, call: Call, item: Item) -> Int {
+  spec before = (old caller).queue.entries()
+  claim times_in(caller.queue.entries(), item) == times_in(before, item) + result
 
-  spec before = queue.entries()
-  spec stale = queue.stale_count(call.now)
-  outcome = make(edit queue, call)
+  spec stale = caller.queue.stale_count(call.now)
+  number = caller.pushes
+  outcome = caller.make(call)
   proof if call.action is :drain {
     same_counts(outcome.drops, before, item)
   } else {
@@ -74,7 +100,7 @@ fn count_change(edit queue: ShedQueue<Item>, call: Call, item: Item) -> Int {
   }
 
   var change = -outcome.drops.count(drop => drop.item == item)
-  if call.action is :push and call.now == item { change += 1 }
+  if call.action is :push and item == (Item { number, pushed: caller.clock }) { change += 1 }
   if outcome.delivered == item { change -= 1 }
   change
 }
@@ -90,24 +116,22 @@ proof fn same_counts(drops: [Drop<Item>], entries: [Entry<Item>], item: Item) {
 
 // If the oldest wait is within the target at the moment `calm`, which may be between two calls,
 // then overload doesn't start during the interval that follows, and nothing is shed or displaced.
-pub fn a_burst_is_not_overload(
-  edit queue: ShedQueue<Item>,
-  calm: MonotonicTime,
-  calls: [Call],
-) -> Bool {
-  proved require not queue.is_overloaded() and calm >= queue.time
-  proved require oldest_wait(queue, calm) <= queue.settings.target
-  proved require every call in calls { 0s <= call.now - calm <= queue.settings.interval }
+pub fn a_burst_is_not_overload(edit caller: Caller, calm: MonotonicTime, calls: [Call]) -> Bool {
+  proved require not caller.queue.is_overloaded() and calm >= caller.clock
+  proved require oldest_wait(caller, calm) <= caller.queue.settings.target
+  proved require every call in calls { call.now - calm <= caller.queue.settings.interval }
   claim result
 
+  spec settings = caller.queue.settings
   for call in calls {
-    invariant queue.settings == (old queue).settings and not queue.is_overloaded()
-    invariant if queue.backlog_start() is some(start) { calm - start <= queue.settings.target }
+    invariant caller.queue.settings == settings and not caller.queue.is_overloaded()
+    invariant if caller.queue.backlog_start() is some(start) { calm - start <= settings.target }
 
-    outcome = make(edit queue, call)
-    if queue.is_overloaded() or outcome.drops.any(drop => drop.reason is :shed | :displaced) {
-      return false
-    }
+    outcome = caller.make(call)
+
+    // The calls have to begin at `calm` or later, though their times may then fall back before it.
+    if call.action is not :drain and caller.clock < calm { return true }
+    if shows_overload(caller, outcome) { return false }
   }
 
   true
@@ -116,25 +140,28 @@ pub fn a_burst_is_not_overload(
 // If the oldest wait is above the target at the moment `late`, and after each call from then on,
 // the queue is overloaded after every call that's at least an interval later.
 pub fn standing_overload_is_noticed(
-  edit queue: ShedQueue<Item>,
+  edit caller: Caller,
   late: MonotonicTime,
   calls: [Call],
 ) -> Bool {
-  proved require late >= queue.time and oldest_wait(queue, late) > queue.settings.target
-  proved require every call in calls { call.now >= late }
+  proved require late >= caller.clock and oldest_wait(caller, late) > caller.queue.settings.target
   claim result
 
+  settings = caller.queue.settings
   for call in calls {
-    invariant queue.backlog_start() is some(start) and late - start > queue.settings.target
+    invariant caller.queue.settings == settings
+    invariant caller.queue.backlog_start() is some(start) and late - start > settings.target
 
-    _ = make(edit queue, call)
-    if queue.oldest_wait() <= queue.settings.target { return true }
-    if queue.time - late >= queue.settings.interval and not queue.is_overloaded() { return false }
+    _ = caller.make(call)
+    if caller.queue.oldest_wait() <= settings.target { return true }
+    if caller.clock - late >= settings.interval and not caller.queue.is_overloaded() {
+      return false
+    }
   }
 
   true
 }
 
-spec fn oldest_wait(queue: ShedQueue<Item>, now: MonotonicTime) -> Duration {
-  if queue.entries().first() is some(oldest) { now - oldest.arrived } else { 0s }
+spec fn oldest_wait(caller: Caller, now: MonotonicTime) -> Duration {
+  if caller.queue.entries().first() is some(oldest) { now - oldest.item.pushed } else { 0s }
 }
