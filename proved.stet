@@ -18,10 +18,14 @@ pub unique type Caller {
   queue: ShedQueue<Item>,
   // The latest time that the queue has been given.
   clock: MonotonicTime = MonotonicTime.distant_past(),
-  pushes: Int = 0,
+  pushes: Size = 0,
 }
   claim @queue.time == @clock
   claim every entry in @queue.entries() { entry.arrived == entry.item.pushed }
+  claim every entry in @queue.entries() { 0 <= entry.item.number < @pushes }
+  claim every j, later in @queue.entries() {
+    every i in 0..j { @queue.entries()[i].item.number < later.item.number }
+  }
 
 pub fn Caller.new(settings: Settings) -> Caller { Caller { queue: ShedQueue.new(settings) } }
 
@@ -67,6 +71,37 @@ pub fn nothing_is_delivered_late(edit caller: Caller, calls: [Call]) -> Bool {
 // Whether a call left the queue overloaded, or dropped an item as only an overloaded queue may.
 fn shows_overload(caller: Caller, outcome: Outcome) -> Bool {
   caller.queue.is_overloaded() or outcome.drops.any(drop => drop.reason is :shed | :displaced)
+}
+
+// No item leaves ahead of one that was accepted before it, whether it's delivered or dropped. The
+// one exception is an item that's delivered while the queue stays overloaded.
+pub fn items_leave_in_arrival_order(edit caller: Caller, calls: [Call]) -> Bool {
+  claim result
+
+  // The number of the last item that left, apart from those exceptions.
+  var last = -1
+  for call in calls {
+    invariant last < caller.pushes
+    invariant every entry in caller.queue.entries() { last < entry.item.number }
+
+    outcome = caller.make(call)
+    for at, drop in outcome.drops {
+      invariant last < caller.pushes
+      invariant every entry in caller.queue.entries() { last < entry.item.number }
+      invariant every later in outcome.drops[at..] { last < later.item.number }
+      invariant if outcome.delivered is some(item) { last < item.number }
+
+      if drop.reason is :refused { continue }
+      if drop.item.number <= last { return false }
+      last = drop.item.number
+    }
+
+    item = outcome.delivered else continue
+    if item.number <= last { return false }
+    if not caller.queue.is_overloaded() { last = item.number }
+  }
+
+  true
 }
 
 // Any item comes back as often as it was pushed, once the queue has been closed.
