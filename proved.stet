@@ -172,8 +172,9 @@ pub fn a_burst_is_not_overload(edit caller: Caller, calm: MonotonicTime, calls: 
   true
 }
 
-// If the oldest wait is above the target at the moment `late`, and after each call from then on,
-// the queue is overloaded after every call that's at least an interval later.
+// Say that the oldest wait is above the target at the moment `late`, and after each call in the
+// interval that follows. From then until it's empty, the queue is overloaded. That includes the
+// first call after the interval, even if that call brings the wait down or empties the queue.
 pub fn standing_overload_is_noticed(
   edit caller: Caller,
   late: MonotonicTime,
@@ -185,13 +186,33 @@ pub fn standing_overload_is_noticed(
   settings = caller.queue.settings
   for call in calls {
     invariant caller.queue.settings == settings
-    invariant caller.queue.backlog_start() is some(start) and late - start > settings.target
+    invariant if caller.clock - late < settings.interval {
+      caller.queue.backlog_start() is some(start) and late - start > settings.target
+    } else {
+      caller.queue.is_overloaded()
+    }
 
-    _ = caller.make(call)
-    if caller.queue.oldest_wait() <= settings.target { return true }
-    if caller.clock - late >= settings.interval and not caller.queue.is_overloaded() {
+    outcome = caller.make(call)
+    if caller.clock - late < settings.interval {
+      if caller.queue.oldest_wait() <= settings.target { return true }
+      continue
+    }
+
+    // Nothing stale is delivered or kept, and no newcomer is turned away.
+    if outcome.delivered is some(item) and caller.clock - item.pushed >= settings.overload_timeout {
       return false
     }
+
+    if caller.queue.oldest_wait() >= settings.overload_timeout { return false }
+    if outcome.drops.any(drop => drop.reason is :refused) { return false }
+
+    // Overload ends with the last item of the backlog. A push may then begin a new one.
+    is_cleared = caller.queue.size() == if call.action is :push { 1 } else { 0 }
+    if is_cleared and not outcome.drops.any(drop => drop.reason is :displaced) {
+      return not caller.queue.is_overloaded()
+    }
+
+    if not caller.queue.is_overloaded() { return false }
   }
 
   true
