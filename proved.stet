@@ -104,6 +104,55 @@ pub fn items_leave_in_arrival_order(edit caller: Caller, calls: [Call]) -> Bool 
   true
 }
 
+// `size` is always the number of items that have been pushed and haven't come back. It never passes
+// the capacity, and `pop` only comes back with no item if none is left.
+pub fn size_counts_what_is_owed(edit caller: Caller, calls: [Call]) -> Bool {
+  claim result
+
+  capacity = caller.queue.settings.capacity
+  var owed: Int = caller.queue.size()
+  for call in calls {
+    invariant owed == caller.queue.entries().size and caller.queue.settings.capacity == capacity
+
+    outcome = caller.make(call)
+    if call.action is :push { owed += 1 }
+    if outcome.delivered is not none { owed -= 1 }
+    owed -= outcome.drops.size
+    if caller.queue.size() != owed or owed > capacity { return false }
+    if call.action is :pop and outcome.delivered is none and owed > 0 { return false }
+  }
+
+  true
+}
+
+// An item is only dropped if it's stale, if there's no room, or if its caller asked for it back.
+pub fn nothing_is_dropped_without_cause(edit caller: Caller, calls: [Call]) -> Bool {
+  claim result
+
+  settings = caller.queue.settings
+  for call in calls {
+    invariant caller.queue.settings == settings
+
+    outcome = caller.make(call)
+    was_pushed_when_full = call.action is :push and caller.queue.size() == settings.capacity
+    for Drop { item, reason } in outcome.drops {
+      waited = caller.clock - item.pushed
+      is_newcomer = item.number == caller.pushes - 1
+      has_cause = match reason {
+        :expired => waited >= settings.timeout
+        :shed => settings.overload_timeout <= waited < settings.timeout
+        :refused => was_pushed_when_full and is_newcomer and not caller.queue.is_overloaded()
+        :displaced => was_pushed_when_full and not is_newcomer and caller.queue.is_overloaded()
+        :drained => call.action is :drain
+      }
+
+      if not has_cause { return false }
+    }
+  }
+
+  true
+}
+
 // Any item comes back as often as it was pushed, once the queue has been closed.
 pub fn nothing_is_lost_or_doubled(take caller: Caller, calls: [Call], item: Item) -> Bool {
   proved require caller.queue.entries().is_empty()
