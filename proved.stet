@@ -104,6 +104,18 @@ pub fn items_leave_in_arrival_order(edit caller: Caller, calls: [Call]) -> Bool 
   true
 }
 
+// Under overload, the item that's delivered was pushed after every one that's left waiting.
+pub fn overload_serves_the_newest(edit caller: Caller, now: MonotonicTime) -> Bool {
+  claim result
+
+  was_overloaded = caller.queue.is_overloaded()
+  outcome = caller.make(Call { action: :pop, now })
+  item = outcome.delivered else return true
+  if not (was_overloaded or shows_overload(caller, outcome)) { return true }
+  left = caller.make(Call { action: :drain, now }).drops
+  left.all(drop => drop.item.number < item.number)
+}
+
 // `size` is always the number of items that have been pushed and haven't come back. It never passes
 // the capacity, and `pop` only comes back with no item if none is left.
 pub fn size_counts_what_is_owed(edit caller: Caller, calls: [Call]) -> Bool {
