@@ -184,7 +184,9 @@ pub fn nothing_is_lost_or_doubled(take caller: Caller, calls: [Call], item: Item
 // Makes a call, and returns how many times `item` went in, less how many times it came out.
 fn count_change(edit caller: Caller, call: Call, item: Item) -> Int {
   spec before = (old caller).queue.entries()
-  claim times_in(caller.queue.entries(), item) == times_in(before, item) + result
+  claim times_in(caller.queue.entries(), item) == times_in(before, item) + result by {
+    cases call.action
+  }
 
   spec stale = caller.queue.stale_count(call.now)
   number = caller.pushes
@@ -194,6 +196,9 @@ fn count_change(edit caller: Caller, call: Call, item: Item) -> Int {
   } else {
     same_counts(outcome.drops[..stale], before[..stale], item)
   }
+
+  // The stale items come back as drops, so the rest of the proof is only about the fresh ones.
+  prove times_in(before, item) == times_in(before[..stale], item) + times_in(before[stale..], item)
 
   var change = -outcome.drops.count(drop => drop.item == item)
   if call.action is :push and item == (Item { number, pushed: caller.clock }) { change += 1 }
