@@ -198,6 +198,39 @@ test "an item can be one that mustn't be copied or forgotten" {
   expect answered == [2, 1]
 }
 
+fn answer_all(take drops: List<Drop<Request>>) -> List<Drop<Int>> {
+  var answered = List<Drop<Int>>()
+  for Drop { item, reason } in take drops { answered.push(drop(item.answer(), reason)) }
+  answered
+}
+
+// Expects a pop to drop nothing, and returns the id that it delivered.
+fn serve(edit queue: ShedQueue<Request>, now: MonotonicTime) -> Int? {
+  (next, drops) = queue.pop(now)
+  expect answer_all(drops) == []
+  request = take next else return none
+  request.answer()
+}
+
+test "such an item can be delivered in either order, shed, displaced, drained or left to expire" {
+  var queue = ShedQueue<Request>.new(usual)
+  for id in [1, 2] { expect answer_all(queue.push(Request { id }, at(0ms))) == [] }
+  expect serve(edit queue, at(0ms)) == 1
+
+  for id in [3, 4] {
+    expect answer_all(queue.push(Request { id }, at(100ms))) == []
+  }
+
+  expect answer_all(queue.push(Request { id: 5 }, at(110ms))) == [drop(2, :shed)]
+  expect answer_all(queue.push(Request { id: 6 }, at(110ms))) == [drop(3, :displaced)]
+  expect serve(edit queue, at(110ms)) == 6
+  expect answer_all(queue.drain()) == [drop(4, :drained), drop(5, :drained)]
+
+  expect answer_all(queue.push(Request { id: 7 }, at(200ms))) == []
+  expect answer_all(queue.expire(at(700ms))) == [drop(7, :expired)]
+  expect answer_all(queue.close()) == []
+}
+
 // If a call's work grew with the backlog, this would take some 10^11 steps and run out of time.
 test "calls stay cheap with a backlog of half a million, in both orders" {
   backlog = 500_000
