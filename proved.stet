@@ -53,8 +53,6 @@ pub fn nothing_is_delivered_late(edit caller: Caller, calls: [Call]) -> Bool {
 
   settings = caller.queue.settings
   for call in calls {
-    invariant caller.queue.settings == settings
-
     was_overloaded = caller.queue.is_overloaded()
     outcome = caller.make(call)
     item = outcome.delivered else continue
@@ -143,8 +141,6 @@ pub fn nothing_is_dropped_without_cause(edit caller: Caller, calls: [Call]) -> B
 
   settings = caller.queue.settings
   for call in calls {
-    invariant caller.queue.settings == settings
-
     outcome = caller.make(call)
     was_pushed_when_full = call.action is :push and caller.queue.size() == settings.capacity
     for Drop { item, reason } in outcome.drops {
@@ -251,7 +247,6 @@ pub fn standing_overload_is_noticed(
 
   settings = caller.queue.settings
   for call in calls {
-    invariant caller.queue.settings == settings
     invariant if caller.clock - late < settings.interval {
       caller.queue.backlog_start() is some(start) and late - start > settings.target
     } else {

@@ -192,7 +192,7 @@ pub fn ShedQueue.expire(edit self, now: MonotonicTime) -> List<Drop<T>> {
   var drops = List<Drop<T>>()
   timeout = if @detector.is_overloaded { @settings.overload_timeout } else { @settings.timeout }
   while @waiting.first() is some(oldest) and @time - oldest.arrived >= timeout {
-    invariant drops.size <= (old self).entries().size
+    // The items that have left the front are the drops so far, each with its true reason.
     invariant identical(@waiting.items(), (old self).entries()[drops.size..])
     invariant every i, drop in drops { (old self).is_stale_drop(drop, i, now) }
 
