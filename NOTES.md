@@ -27,5 +27,8 @@
 - Memory is taken as items arrive, and kept for reuse until `drain` or `close`.
 - One call can detect overload, shed everything and so end it. Its drops then say `shed`, though
   `is_overloaded()` is false both before and after.
+- Displacing doesn't empty the queue, even at a capacity of 1, so it never ends overload.
+- After a call with a time far in the future, nothing ages until the caller's clock catches up, so
+  nothing expires and overload can't start.
 - `drain` and `close` take no time, so they report even an overdue item as `drained`. `drain` also
   ends overload.

@@ -132,6 +132,13 @@ test "a full, overloaded queue gives the oldest item's place to the newcomer" {
   expect queue.pop(at(111ms)) == (5, [])
 }
 
+test "displacing the only item doesn't end overload" {
+  var queue = queue_of([1], Settings { ..usual, capacity: 1, overload_timeout: 400ms })
+  expect queue.push(2, at(110ms)) == [drop(1, :displaced)] and queue.is_overloaded()
+  expect queue.push(3, at(111ms)) == [drop(2, :displaced)] and queue.is_overloaded()
+  expect queue.pop(at(111ms)) == (3, []) and not queue.is_overloaded()
+}
+
 test "one call can find overload, shed the whole backlog and recover" {
   var queue = queue_of([1])
   expect queue.push(2, at(100ms)) == []
@@ -150,6 +157,13 @@ test "a time that runs backwards is taken to be the latest one" {
   expect queue.pop(at(20ms)) == (1, []) and queue.time == at(100ms)
   expect queue.expire(at(149ms)) == []
   expect queue.expire(at(150ms)) == [drop(2, :expired)]
+}
+
+test "after a time far in the future, nothing ages until the clock catches up" {
+  var queue = queue_of([1])
+  expect queue.push(2, at(24h)) == [drop(1, :expired)] and queue.push(3, at(1ms)) == []
+  expect queue.pop(at(1h)) == (2, []) and queue.oldest_wait() == 0s
+  expect queue.pop(at(24h + 500ms)) == (none, [drop(3, :expired)])
 }
 
 test "times may be as far apart as their type allows" {
