@@ -63,22 +63,45 @@ simulated server through a burst and an overload, and tests/tasks.tests shares a
 | `drained` | was still waiting at `drain` or `close` |
 
 ## What's proved
-- An item that has waited for the timeout in force is never delivered.
+These hold for any valid settings and any series of calls, even one whose times run backwards.
+
+- An item is never delivered once it has waited for `timeout`, or under overload for
+  `overload_timeout`. That includes the call that detects the overload.
 - Every item that's pushed is still waiting, or has come back exactly once: delivered, or dropped
   for the reason that the table gives. Nothing is dropped otherwise.
-- `pop` delivers whenever an unexpired item is waiting: the oldest, or under overload the newest.
-- Overload doesn't start within an interval of a moment when the oldest wait was within the target.
-  It has started once the wait has stayed above the target for an interval, and it ends exactly when
-  the queue empties.
-- The queue never holds more than its capacity, and its calls always return, with no panic.
+- Accepted items leave in arrival order, whether they're delivered or dropped. The one exception is
+  that under overload, `pop` delivers the newest. It delivers whenever an unexpired item is waiting.
+- Overload doesn't start in the interval after a moment when the oldest wait was within the target.
+  It has started by the first call after the wait has stayed above the target for an interval, and
+  it ends exactly when the queue empties.
+- `size()` is the number of items that were pushed and haven't come back, and never passes the
+  capacity. `oldest_wait()` is how long the oldest of them had waited at the last call.
+- `new` accepts exactly the valid settings, and every call returns, with no panic.
 
-The claims are in shedqueue.stet and proved.stet, and are checked for items that are integers. The
-queue never looks inside an item.
+shedqueue.stet says exactly what each call does. proved.stet states the rules again for a whole
+series of calls, by a caller's own record of when it pushed each item.
+
+### Where the proofs stop
+- Waits are measured by the latest time that the queue has been given. So an item that's pushed with
+  an earlier time counts as arriving at that later one. Nothing checks that the times are true.
+- The proofs are checked for two types of item: integers, and a record of a number and a time. The
+  queue never looks inside an item.
+- They rely on the claims of Stet's `Deque` and `List`, and on memory not running out.
+- They end when a call returns. Answering its drops is up to you, and so is calling `close`, unless
+  your items are `must finish`.
+- They say nothing of time or memory.
 
 ## What's only tested
-Items that can't be copied, use from several tasks, and agreement with a slow model that takes the
-minimum over every recorded wait.
+- **Amortised constant time.** An item enters a deque once and leaves it once, though one call may
+  drop many. tests/cost.tests repeats each call on a backlog of two million: with and without
+  overload, with the queue full, and while items expire or are shed a few at a time. Work that's
+  proportional to the backlog fails those tests, but work that grows slowly, such as by its
+  logarithm, wouldn't. bench/main.stet took 17 to 18 ns a call on one machine, with backlogs from
+  ten items to ten million.
+- Items that can't be copied, and use from several tasks.
+- Which `SettingsError` a bad setting gets.
+- Agreement with a slow model that takes the minimum over every recorded wait.
+- That the compiler refuses to copy a queue, to change its fields, or to let drops be overlooked
+  (test/misuse.sh).
 
-Amortised constant time is only tested too. An item enters a deque once and leaves it once, though
-one call may drop many. bench/main.stet took 17 to 18 ns a call on one machine, with backlogs from
-ten items to ten million.
+Nothing checks how much memory is used, beyond a test that a huge capacity reserves none.
