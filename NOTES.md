@@ -23,7 +23,6 @@
 7. A call takes constant time, plus a constant for each item that it hands back (amortised).
 
 ## Other rules
-- The capacity is at least 1, the target may be zero, and the other durations are more than zero.
 - Memory is taken as items arrive, and kept for reuse until `drain` or `close`.
 - One call can detect overload, shed everything and so end it. Its drops then say `shed`, though
   `is_overloaded()` is false both before and after.

@@ -76,7 +76,10 @@ These hold for any valid settings and any series of calls, even one whose times 
   it ends exactly when the queue empties.
 - `size()` is the number of items that were pushed and haven't come back, and never passes the
   capacity. `oldest_wait()` is how long the oldest of them had waited at the last call.
-- `new` accepts exactly the valid settings, and every call returns, with no panic.
+- `new` accepts any settings whose capacity is at least 1, whose target isn't negative, whose other
+  durations are more than zero, and whose `overload_timeout` is at most `timeout`. It refuses all
+  others, with the error for a setting that's really bad.
+- Every call returns, with no panic.
 
 shedqueue.stet says exactly what each call does. proved.stet states the rules again for a whole
 series of calls, by a caller's own record of when it pushed each item.
@@ -99,7 +102,7 @@ series of calls, by a caller's own record of when it pushed each item.
   logarithm, wouldn't. bench/main.stet took 17 to 18 ns a call on one machine, with backlogs from
   ten items to ten million.
 - Items that can't be copied, and use from several tasks.
-- Which `SettingsError` a bad setting gets.
+- The wording of each `SettingsError`.
 - Agreement with a slow model that takes the minimum over every recorded wait.
 - That the compiler refuses to copy a queue, to change its fields, or to let drops be overlooked
   (test/misuse.sh).

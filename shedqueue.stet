@@ -89,6 +89,15 @@ pub fn ShedQueue.new(settings: Settings) -> ShedQueue<T> fails SettingsError {
   // The first call's time is never taken to have run backwards.
   claim if succeeds { result.time == MonotonicTime.distant_past() }
 
+  // A failure never blames a setting that's fine.
+  claim if fails :no_capacity { settings.capacity < 1 }
+  claim if fails :negative_target { settings.target < 0s }
+  claim if fails :no_interval { settings.interval <= 0s }
+  claim if fails :no_timeout { settings.timeout <= 0s }
+  claim if fails :bad_overload_timeout {
+    settings.overload_timeout <= 0s or settings.overload_timeout > settings.timeout
+  }
+
   if settings.capacity < 1 { fail :no_capacity }
   if settings.target < 0s { fail :negative_target }
   if settings.interval <= 0s { fail :no_interval }

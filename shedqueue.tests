@@ -186,8 +186,18 @@ test "settings that make no sense are refused" {
   expect ShedQueue<Int>.new(Settings { ..usual, interval: each(0s, -1s) }) fails :no_interval
   expect ShedQueue<Int>.new(Settings { ..usual, timeout: each(0s, -1s) }) fails :no_timeout
 
-  overload_timeout = each(0s, 501ms)
+  overload_timeout = each(-1us, 0s, 500ms + 1us, 501ms)
   expect ShedQueue<Int>.new(Settings { ..usual, overload_timeout }) fails :bad_overload_timeout
+}
+
+test "each error's message names its setting, and says what it may be" {
+  expect SettingsError.all.map(error => "{error.name}: {error}") == [
+    "no_capacity: capacity must be at least 1",
+    "negative_target: target can't be negative",
+    "no_interval: interval must be more than zero",
+    "no_timeout: timeout must be more than zero",
+    "bad_overload_timeout: overload_timeout must be more than zero, and at most timeout",
+  ]
 }
 
 test "a huge capacity takes no memory" {
