@@ -90,8 +90,9 @@ series of calls, by a caller's own record of when it pushed each item.
 - The proofs are checked for two types of item: integers, and a record of a number and a time. The
   queue never looks inside an item.
 - They rely on the claims of Stet's `Deque` and `List`, and on memory not running out.
-- They end when a call returns. Answering its drops is up to you, and so is calling `close`, unless
-  your items are `must finish`.
+- They end when a call returns. Answering its drops is up to you, and so is calling `close`. For
+  example, `queue.pop(now).0` loses that call's drops, with no warning. To have the compiler refuse
+  that, declare your items as `must finish`.
 - They say nothing of time or memory.
 
 ## What's only tested
@@ -104,7 +105,7 @@ series of calls, by a caller's own record of when it pushed each item.
 - Items that can't be copied, and use from several tasks.
 - The wording of each `SettingsError`.
 - Agreement with a slow model that takes the minimum over every recorded wait.
-- That the compiler refuses to copy a queue, to change its fields, or to let drops be overlooked
-  (test/misuse.sh).
+- That the compiler refuses to copy a queue, to change its fields, to ignore a call's whole result,
+  or to lose a `must finish` item (test/misuse.sh).
 
 Nothing checks how much memory is used, beyond a test that a huge capacity reserves none.

@@ -1,6 +1,6 @@
 #!/bin/sh
 # The proofs are about the calls on one queue. A user could still lose or double an item by going
-# around those calls, so this checks that the compiler refuses each way of doing that.
+# around those calls, so this checks the ways of doing that which the compiler refuses.
 set -eu
 
 program=tmp/misuse.stet
@@ -49,11 +49,19 @@ check Int '_ = queue.push(1, now)' '_ = queue.close()' || { echo "$output"; exit
 refused unmet-trait Int 'var twin = copy queue' '_ = twin.pop(now)' '_ = queue.pop(now)'
 refused use-after-move Int '_ = queue.close()' '_ = queue.pop(now)'
 
-# Items can't be overlooked by accident, and nor can a queue of items that have to be finished.
+# A call's whole result can't be ignored by accident.
 for call in 'push(1, now)' 'pop(now)' 'expire(now)' 'drain()' 'close()'; do
   refused unused-value Int '_ = queue.push(0, now)' "queue.$call" 'Console.print("done")'
 done
 
+# A part of it can, as in `queue.pop(now).0`, unless the items have to be finished. Then neither
+# the drops nor the queue can be left behind.
+close='for drop in take queue.close() { Request { id: _ } = take drop.item }'
+check Request "$close" || { echo "$output"; exit 1; }
+refused not-finished Request '(next, _) = queue.pop(now)' \
+  'if take next is some(request) { Request { id: _ } = take request }' "$close"
+refused not-finished Request 'if queue.pop(now).0 is none { Console.print("idle") }' "$close"
+refused not-finished Request '_ = queue.push(Request { id: 1 }, now)' "$close"
 refused not-finished Request 'Console.print("{queue.size()}")'
 
 # Nobody else can change the queue's books.
