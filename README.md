@@ -102,7 +102,7 @@ series of calls, by a caller's own record of when it pushed each item.
   proportional to the backlog fails those tests, but work that grows slowly, such as by its
   logarithm, wouldn't. bench/main.stet took 17 to 18 ns a call on one machine, with backlogs from
   ten items to ten million.
-- Items that can't be copied, and use from several tasks.
+- Items that are optional or can't be copied, and use from several tasks.
 - The wording of each `SettingsError`.
 - Agreement with a slow model that takes the minimum over every recorded wait.
 - That the compiler refuses to copy a queue, to change its fields, to ignore a call's whole result,

@@ -204,6 +204,15 @@ test "a huge capacity takes no memory" {
   expect queue_of([1], Settings { ..usual, capacity: Int.max_value() }).size() == 1
 }
 
+test "an item that's itself none isn't taken for an empty queue" {
+  nothing: Text? = none
+  var queue = ShedQueue<Text?>.new(Settings { ..usual, capacity: 1 })
+  expect queue.push(nothing, at(0ms)) == []
+  expect queue.push(nothing, at(0ms)) == [Drop { item: nothing, reason: :refused }]
+  expect queue.pop(at(0ms)) == (some(nothing), [])
+  expect queue.pop(at(0ms)).0 is none
+}
+
 unique type Request { id: Int } must finish
 
 fn Request.answer(take self) -> Int {
