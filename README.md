@@ -47,11 +47,15 @@ simulated server through a burst and an overload, and tests/tasks.tests shares a
 ## How it behaves
 - **Overload** starts once the oldest item's wait has stayed above `target` for a whole `interval`.
   An empty queue counts as a wait of zero. From then until the queue is empty, `pop` returns the
-  newest item, and `overload_timeout` applies to all that's waiting.
+  newest item, and `overload_timeout` applies to all that's waiting. Keep `target` well below
+  `timeout`, or items expire before their wait can show overload.
 - **A full queue** first drops what has expired. If it's still full, it drops the item that it would
   have served last: the newcomer, or under overload the oldest.
 - **A time that runs backwards** is taken to be the latest time that the queue has seen, so tasks
   may read the clock in one order and call in another. Give every call a time from the same clock.
+  If that clock is set back, or one time is far in the future, **nothing expires and overload can't
+  start until the clock catches up**. `drain` doesn't undo that, so close the queue and make a new
+  one. `Clock.monotonic()` is safe from this.
 - **Drops** are returned by the call that makes them, oldest first, each with its item and a reason:
 
 | Reason | The item |
@@ -63,7 +67,8 @@ simulated server through a burst and an overload, and tests/tasks.tests shares a
 | `drained` | was still waiting at `drain` or `close` |
 
 ## What's proved
-These hold for any valid settings and any series of calls, even one whose times run backwards.
+These hold for any valid settings and any series of calls. Waits are measured by the latest time
+that the queue has been given, so they don't grow while your clock is behind that.
 
 - An item is never delivered once it has waited for `timeout`, or under overload for
   `overload_timeout`. That includes the call that detects the overload.
@@ -85,8 +90,8 @@ shedqueue.stet says exactly what each call does. proved.stet states the rules ag
 series of calls, by a caller's own record of when it pushed each item.
 
 ### Where the proofs stop
-- Waits are measured by the latest time that the queue has been given. So an item that's pushed with
-  an earlier time counts as arriving at that later one. Nothing checks that the times are true.
+- Nothing checks that the times are true. If they run backwards, an item can be delivered though
+  your own clock says that it has waited for longer than `timeout`.
 - The proofs are checked for two types of item: integers, and a record of a number and a time. The
   queue never looks inside an item.
 - They rely on the claims of Stet's `Deque` and `List`, and on memory not running out.

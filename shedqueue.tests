@@ -91,6 +91,28 @@ test "a long idle time isn't overload" {
   expect queue.pop(at(24h + 50ms)) == (2, []) and not queue.is_overloaded()
 }
 
+test "an expired item counts toward overload until a call notices it" {
+  has_timer = each(false, true)
+  var queue = queue_of([1], Settings { ..usual, timeout: 100ms })
+  for item in [2, 3] { expect queue.push(item, at(99ms)) == [] }
+  if has_timer {
+    expect queue.expire(at(100ms)) == [drop(1, :expired)]
+    expect queue.pop(at(106ms)) == (2, []) and not queue.is_overloaded()
+  } else {
+    expect queue.pop(at(106ms)) == (3, [drop(1, :expired)]) and queue.is_overloaded()
+  }
+}
+
+test "a busy queue is never overloaded if its items expire within the target" {
+  var queue = queue_of([], Settings { ..usual, capacity: 1000, target: usual.timeout })
+  for n in 0..2000 {
+    _ = queue.push(n, at(n * 1ms))
+    expect not queue.is_overloaded()
+  }
+
+  expect queue.oldest_wait() == 499ms
+}
+
 // A queue that shed item 1 at 110ms, and holds 2 and 3, which arrived at 100ms.
 fn overloaded_queue() -> ShedQueue<Int> {
   var queue = queue_of([1])
@@ -164,6 +186,13 @@ test "after a time far in the future, nothing ages until the clock catches up" {
   expect queue.push(2, at(24h)) == [drop(1, :expired)] and queue.push(3, at(1ms)) == []
   expect queue.pop(at(1h)) == (2, []) and queue.oldest_wait() == 0s
   expect queue.pop(at(24h + 500ms)) == (none, [drop(3, :expired)])
+}
+
+test "until then, even after a drain, old items are delivered and overload is missed" {
+  var queue = queue_of([])
+  expect queue.expire(at(24h)) == [] and queue.drain() == []
+  for item in [1, 2] { expect queue.push(item, at(0ms)) == [] }
+  expect queue.pop(at(1h)) == (1, []) and not queue.is_overloaded()
 }
 
 test "times may be as far apart as their type allows" {
