@@ -1,41 +1,37 @@
 # Notes
 
 ## Open questions about the spec
-- **Should the queue recover from a clock that's set back a long way?** Taken as no: a backward time
-  counts as the latest one. So after a step back, or one time that's far in the future, nothing
-  expires and overload can't start until the clock catches up. By the caller's clock, that breaks
-  rules 1 and 4 below, with no warning. With README.md's timings, a capacity of 1,000 and twice the
-  load that's served, a step back of an hour left 98% of the next minute's deliveries past their
-  timeout. `Clock.monotonic()` never does this, but a camera's own timestamps could. The alternative
-  is to count on from any time that's more than some limit behind. A task that's slow to call would
-  then look like such a step, and fresh items would be dropped early.
-- **When has "the backlog cleared"?** Taken as: the queue is empty, whether by delivery or by
-  shedding. Ending overload as soon as the oldest wait is back within the target would let a single
-  round of shedding end it, with the cause still there. That still happens if items arrive
-  `overload_timeout` or more apart, singly or in batches: the queue empties, and goes back to
-  arrival order for an interval. The alternative is to stay overloaded for a while after that.
-- **Which intervals count?** Taken as: every one, as a sliding window that includes both its ends,
-  and not fixed slices of time. So when the queue was created makes no difference.
-- **Is an item "waiting" between its timeout and the call that notices it?** Taken as yes: it's
-  still the oldest item, so its wait counts toward overload. An extra call of `expire` can therefore
-  prevent an overload. The alternative is to count it as gone from the instant of its timeout.
-- **Must the overload timeout be strictly shorter?** An equal one is accepted, for a user who wants
-  newest first with no extra shedding.
-- **Should `new` refuse a target that's as long as the timeout?** Taken as no, for a user who wants
-  plain expiry. But items then expire within the target, so a busy queue never detects overload.
+None.
 
 ## Rules that must always hold
 1. I'm never given an item that has expired.
 2. Every item that I push is still waiting, or comes back to me exactly once: delivered, or dropped
-   with the true reason.
+   with the true reason. So an item that I've withdrawn is never delivered.
 3. Until overload is detected, my items leave in the order that they arrived.
 4. A burst isn't taken for overload, and standing overload isn't missed: it starts exactly when the
    oldest wait has stayed above the target for a whole interval.
 5. Under overload I get the newest item, and stale ones are shed, until the queue is empty.
 6. The queue never holds more than its capacity, and drops nothing that's fresh while it has room.
-7. A call takes constant time, plus a constant for each item that it hands back (amortised).
+7. A call takes constant time, plus a constant for each item that it hands back (amortised). That
+   holds wherever a withdrawn item stood, and however many have been withdrawn.
+8. A receipt withdraws its own item and never another from that queue, however old the receipt is,
+   even after a drain. It always does so if the item is still waiting and fresh.
+9. Memory stays in proportion to the most items that have waited at once.
 
 ## Other rules
+- A time that runs backwards counts as the latest one, however far back it is. README.md has to warn
+  that nothing then expires, and overload can't start, until the clock catches up.
+- The backlog has cleared when the queue is empty, whether by delivery, dropping or withdrawal. So if
+  items arrive `overload_timeout` or more apart, shedding ends overload each time.
+- Every sliding interval counts, with both its ends, so it doesn't matter when the queue was made.
+- An overdue item is waiting until a call notices it. Its wait counts toward overload until then, so
+  an extra call can prevent an overload, and its receipt still says that it's waiting.
+- The two timeouts may be equal. The target may be as long as the timeout, or longer, and then a
+  busy queue never detects overload.
+- A withdrawal begins as a push or a pop does, even if its item has already left, which is no error.
+  If that first step drops the item, it's `expired` or `shed`. Otherwise it's the call's last drop.
+- A receipt can't be made up, and a refused item gets none. One from another queue never causes a
+  crash or a lost item.
 - Memory is taken as items arrive, and kept for reuse until `drain` or `close`.
 - One call can detect overload, shed everything and so end it. Its drops then say `shed`, though
   `is_overloaded()` is false both before and after.
