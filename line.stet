@@ -24,6 +24,8 @@ pub type Line<T: Owned + Any> {
   front: Size = 0,
   back: Size = 0,
   next_serial: Int = 0,
+  // The entries' receipts, from front to back. This is what the links stand for.
+  pub readonly receipts: ProofOnly<List<Receipt>> = proof_only([]),
 }
 
 pub fn Line.new() -> Line<T> { Line {} }
@@ -54,6 +56,9 @@ pub fn Line.push_back(edit self, take entry: Entry<T>) -> Receipt {
     if @vacant.pop() is some(reused) { slot = reused }
   }
 
+  receipt = Receipt { slot, serial }
+  @receipts = proof_only(@receipts + [receipt])
+
   filled = Slot { entry, serial, previous: @back, next: 0 }
   if slot == @slots.size {
     @slots.push(filled)
@@ -63,7 +68,7 @@ pub fn Line.push_back(edit self, take entry: Entry<T>) -> Receipt {
 
   if was_empty { @front = slot } else { @slots[@back].next = slot }
   @back = slot
-  Receipt { slot, serial }
+  receipt
 }
 
 pub fn Line.remove_first(edit self) -> Entry<T> {
@@ -85,6 +90,9 @@ pub fn Line.remove(edit self, receipt: Receipt) -> Entry<T> {
 }
 
 fn Line.vacate(edit self, slot: Size) -> Entry<T> {
+  spec position = @receipts.find_where(receipt => receipt.slot == slot) else 0
+  @receipts = proof_only(@receipts.without(position))
+
   previous = @slots[slot].previous
   next = @slots[slot].next
   if slot == @front { @front = next } else { @slots[previous].next = next }
@@ -115,4 +123,9 @@ fn discard_vacant<T: Owned + Any>(take slot: Slot<T>) {
 
   Slot { entry, .. } = take slot
   if take entry is not none { never }
+}
+
+// The entries, from front to back.
+pub spec fn Line.entries(self) -> List<Entry<T>> {
+  @receipts.map(receipt => @slots[receipt.slot].entry else never)
 }

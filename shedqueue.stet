@@ -10,6 +10,7 @@ must not panic
 must terminate
 
 import ./detector { Detector }
+import ./line { Line }
 
 pub data Settings {
   // The most items that may wait at once. Memory is only taken as they arrive.
@@ -61,9 +62,9 @@ pub unique type ShedQueue<T: Owned + Any> {
   pub readonly time: MonotonicTime = MonotonicTime.distant_past(),
   detector: Detector = Detector.new(),
   // The oldest is at the front, so the items that have expired are all there.
-  waiting: Deque<Entry<T>> = Deque(),
+  waiting: Line<T> = Line.new(),
 }
-  claim @settings.are_valid() and @waiting.size <= @settings.capacity
+  claim @settings.are_valid() and @waiting.size() <= @settings.capacity
   claim is_in_arrival_order(@entries()) and every entry in @entries() { entry.arrived <= @time }
 
   // Nothing that's left after a call has waited too long.
@@ -110,14 +111,14 @@ pub fn ShedQueue.new(settings: Settings) -> ShedQueue<T> fails SettingsError {
 pub fn ShedQueue.size(self) -> Size {
   claim result == @entries().size and result <= @settings.capacity
 
-  @waiting.size
+  @waiting.size()
 }
 
 // How long the oldest item had waited when the last call ended, or zero if the queue is empty.
 pub fn ShedQueue.oldest_wait(self) -> Duration {
   claim result == if @entries().is_empty() { 0s } else { @time - @entries()[0].arrived }
 
-  if @waiting.first() is some(oldest) { @time - oldest.arrived } else { 0s }
+  if @waiting.first_arrival() is some(arrived) { @time - arrived } else { 0s }
 }
 
 // Whether the queue was overloaded when the last call ended. It stays so until it's empty.
@@ -149,7 +150,7 @@ pub fn ShedQueue.push(edit self, take item: T, now: MonotonicTime) -> List<Drop<
   }
 
   var drops = @expire(now)
-  if @waiting.size >= @settings.capacity {
+  if @waiting.size() >= @settings.capacity {
     if not @detector.is_overloaded {
       drops.push(Drop { item, reason: :refused })
       return drops
@@ -158,8 +159,8 @@ pub fn ShedQueue.push(edit self, take item: T, now: MonotonicTime) -> List<Drop<
     drops.push(drop_oldest(edit @waiting, :displaced))
   }
 
-  @waiting.push_back(Entry { item, arrived: @time })
-  @detector.observe(@waiting.first()?.arrived, @time, @settings.target)
+  _ = @waiting.push_back(Entry { item, arrived: @time })
+  @detector.observe(@waiting.first_arrival(), @time, @settings.target)
   drops
 }
 
@@ -179,9 +180,10 @@ pub fn ShedQueue.pop(edit self, now: MonotonicTime) -> (T?, List<Drop<T>>) {
   }
 
   drops = @expire(now)
-  next = if @detector.is_overloaded { @waiting.pop_back() } else { @waiting.pop_front() }
-  Entry { item, .. } = take next else return (none, drops)
-  @detector.observe(@waiting.first()?.arrived, @time, @settings.target)
+  if @waiting.is_empty() { return (none, drops) }
+  next = if @detector.is_overloaded { @waiting.remove_last() } else { @waiting.remove_first() }
+  Entry { item, .. } = take next
+  @detector.observe(@waiting.first_arrival(), @time, @settings.target)
   (item, drops)
 }
 
@@ -200,16 +202,16 @@ pub fn ShedQueue.expire(edit self, now: MonotonicTime) -> List<Drop<T>> {
 
   var drops = List<Drop<T>>()
   timeout = if @detector.is_overloaded { @settings.overload_timeout } else { @settings.timeout }
-  while @waiting.first() is some(oldest) and @time - oldest.arrived >= timeout {
+  while @waiting.first_arrival() is some(arrived) and @time - arrived >= timeout {
     // The items that have left the front are the drops so far, each with its true reason.
-    invariant identical(@waiting.items(), (old self).entries()[drops.size..])
+    invariant identical(@waiting.entries(), (old self).entries()[drops.size..])
     invariant every i, drop in drops { (old self).is_stale_drop(drop, i, now) }
 
-    reason: Reason = if @time - oldest.arrived >= @settings.timeout { :expired } else { :shed }
+    reason: Reason = if @time - arrived >= @settings.timeout { :expired } else { :shed }
     drops.push(drop_oldest(edit @waiting, reason))
   }
 
-  @detector.observe(@waiting.first()?.arrived, @time, @settings.target)
+  @detector.observe(@waiting.first_arrival(), @time, @settings.target)
   drops
 }
 
@@ -219,27 +221,31 @@ pub fn ShedQueue.drain(edit self) -> List<Drop<T>> {
   claim @entries().is_empty() and @time == old @time and @settings == old @settings
 
   @detector = Detector.new()
-  drop_all(replace(edit @waiting, Deque()))
+  drops = drop_all(edit @waiting)
+  @waiting.shrink()
+  drops
 }
 
 // Drains the queue and uses it up. A queue of `must finish` items has to end this way.
 pub fn ShedQueue.close(take self) -> List<Drop<T>> {
   claim are_drained(result, (old self).entries())
 
+  drops = drop_all(edit @waiting)
   ShedQueue { waiting, .. } = take self
-  drop_all(waiting)
+  waiting.close()
+  drops
 }
 
-fn drop_oldest<T: Owned + Any>(edit waiting: Deque<Entry<T>>, reason: Reason) -> Drop<T> {
+fn drop_oldest<T: Owned + Any>(edit waiting: Line<T>, reason: Reason) -> Drop<T> {
   require not waiting.is_empty()
 
-  Entry { item, .. } = waiting.remove(0)
+  Entry { item, .. } = waiting.remove_first()
   Drop { item, reason }
 }
 
-fn drop_all<T: Owned + Any>(take waiting: Deque<Entry<T>>) -> List<Drop<T>> {
+fn drop_all<T: Owned + Any>(edit waiting: Line<T>) -> List<Drop<T>> {
   var drops = List<Drop<T>>()
-  for Entry { item, .. } in take waiting.into_list() { drops.push(Drop { item, reason: :drained }) }
+  while not waiting.is_empty() { drops.push(drop_oldest(edit waiting, :drained)) }
   drops
 }
 
@@ -250,7 +256,7 @@ pub spec fn Settings.are_valid(self) -> Bool {
 }
 
 // What's waiting, from the first that was accepted to the last.
-pub spec fn ShedQueue.entries(self) -> List<Entry<T>> { @waiting.items() }
+pub spec fn ShedQueue.entries(self) -> List<Entry<T>> { @waiting.entries() }
 
 // If items are waiting, their oldest wait has been above the target since this time plus the
 // target.

@@ -67,4 +67,4 @@ refused not-finished Request 'Console.print("{queue.size()}")'
 # Nobody else can change the queue's books.
 refused private-field Int 'queue.time = now'
 refused private-field Int 'queue.settings.timeout = 1h'
-refused private-field Int 'queue.waiting.clear()'
+refused private-field Int 'queue.waiting.shrink()'
