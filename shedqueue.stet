@@ -52,6 +52,10 @@ pub type Reason =
 // An item that's handed back without being delivered.
 pub data Drop<T: Owned + Any> { item: T, reason: Reason }
 
+// Stands for one push, and is plain data whatever the item's type. Use it only with the queue that
+// gave it, since another may take it for one of its own.
+pub type Receipt = line.Receipt
+
 // A waiting item. It's public only so that claims can speak of it.
 pub data Entry<T: Owned + Any> { item: T, arrived: MonotonicTime }
 
@@ -128,6 +132,9 @@ pub fn ShedQueue.is_overloaded(self) -> Bool {
   @detector.is_overloaded
 }
 
+// Whether a receipt's item was waiting when the last call ended, even if it has expired since.
+pub fn ShedQueue.is_waiting(self, receipt: Receipt) -> Bool { @waiting.has(receipt) }
+
 // Adds an item, and returns the items that were dropped, oldest first. If the queue is still full
 // once the expired ones have gone, it also drops the item that it would have served last. That's
 // the new one, or under overload the oldest.
@@ -149,19 +156,29 @@ pub fn ShedQueue.push(edit self, take item: T, now: MonotonicTime) -> List<Drop<
       and identical(@entries(), fresh)
   }
 
+  (_, drops) = @push_with_receipt(item, now)
+  drops
+}
+
+// Does what `push` does, and also returns a receipt for the item, unless it was refused.
+pub fn ShedQueue.push_with_receipt(
+  edit self,
+  take item: T,
+  now: MonotonicTime,
+) -> (Receipt?, List<Drop<T>>) {
   var drops = @expire(now)
   if @waiting.size() >= @settings.capacity {
     if not @detector.is_overloaded {
       drops.push(Drop { item, reason: :refused })
-      return drops
+      return (none, drops)
     }
 
     drops.push(drop_oldest(edit @waiting, :displaced))
   }
 
-  _ = @waiting.push_back(Entry { item, arrived: @time })
+  receipt = @waiting.push_back(Entry { item, arrived: @time })
   @detector.observe(@waiting.first_arrival(), @time, @settings.target)
-  drops
+  (receipt, drops)
 }
 
 // Returns the next item to work on, if there is one, and the items that were dropped, oldest first.

@@ -12,7 +12,7 @@ check() {
   item=$1
   shift
   cat > "$program" <<END
-import shedqueue { Settings, ShedQueue }
+import shedqueue { Receipt, Settings, ShedQueue }
 
 pub unique type Request { id: Int } must finish
 
@@ -50,7 +50,7 @@ refused unmet-trait Int 'var twin = copy queue' '_ = twin.pop(now)' '_ = queue.p
 refused use-after-move Int '_ = queue.close()' '_ = queue.pop(now)'
 
 # A call's whole result can't be ignored by accident.
-for call in 'push(1, now)' 'pop(now)' 'expire(now)' 'drain()' 'close()'; do
+for call in 'push(1, now)' 'push_with_receipt(1, now)' 'pop(now)' 'expire(now)' 'drain()' 'close()'; do
   refused unused-value Int '_ = queue.push(0, now)' "queue.$call" 'Console.print("done")'
 done
 
@@ -68,3 +68,8 @@ refused not-finished Request 'Console.print("{queue.size()}")'
 refused private-field Int 'queue.time = now'
 refused private-field Int 'queue.settings.timeout = 1h'
 refused private-field Int 'queue.waiting.shrink()'
+
+# A receipt can't be made up, or altered to stand for another push.
+refused private-field Int '_ = queue.is_waiting(Receipt { slot: 0, serial: 0 })'
+refused private-field Int 'var receipt = queue.push_with_receipt(1, now).0 else return' \
+  'receipt.serial += 1' '_ = queue.is_waiting(receipt)'
