@@ -152,6 +152,7 @@ pub fn nothing_is_dropped_without_cause(edit caller: Caller, calls: [Call]) -> B
         :refused => was_pushed_when_full and is_newcomer and not caller.queue.is_overloaded()
         :displaced => was_pushed_when_full and not is_newcomer and caller.queue.is_overloaded()
         :drained => call.action is :drain
+        :withdrawn => false
       }
 
       if not has_cause { return false }

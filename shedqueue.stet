@@ -48,6 +48,8 @@ pub type Reason =
   | displaced
   // It was still waiting when the queue was drained or closed.
   | drained
+  // It was taken back with its receipt.
+  | withdrawn
 
 // An item that's handed back without being delivered.
 pub data Drop<T: Owned + Any> { item: T, reason: Reason }
@@ -204,8 +206,19 @@ pub fn ShedQueue.pop(edit self, now: MonotonicTime) -> (T?, List<Drop<T>>) {
   (item, drops)
 }
 
-// Hands back the items that have waited too long, oldest first. `push` and `pop` both begin with
-// this, so call it from a timer only if drops have to be noticed while neither is being called.
+// Takes back a receipt's item, wherever it stands. Returns the items that have waited too long,
+// oldest first, and then that one if it was still waiting. It's no error if it has already left.
+pub fn ShedQueue.withdraw(edit self, receipt: Receipt, now: MonotonicTime) -> List<Drop<T>> {
+  var drops = @expire(now)
+  if not @waiting.has(receipt) { return drops }
+  Entry { item, .. } = @waiting.remove(receipt)
+  drops.push(Drop { item, reason: :withdrawn })
+  @detector.observe(@waiting.first_arrival(), @time, @settings.target)
+  drops
+}
+
+// Hands back the items that have waited too long, oldest first. Pushes, pops and withdrawals all
+// begin with this, so call it from a timer only if drops have to be noticed between those.
 pub fn ShedQueue.expire(edit self, now: MonotonicTime) -> List<Drop<T>> {
   claim @time == max(old @time, now) and @settings == old @settings
   claim (old self).are_stale_drops(result, now)
@@ -309,7 +322,7 @@ spec fn ShedQueue.is_stale_drop(self, drop: Drop<T>, index: Int, now: MonotonicT
   identical(drop.item, entry.item) and match drop.reason {
     :expired => waited >= @settings.timeout
     :shed => @is_overloaded_at(now) and @settings.overload_timeout <= waited < @settings.timeout
-    :refused | :displaced | :drained => false
+    :refused | :displaced | :drained | :withdrawn => false
   }
 }
 

@@ -293,6 +293,16 @@ test "such an item can be delivered in either order, shed, displaced, drained or
   expect answer_all(queue.close()) == []
 }
 
+test "such an item can be withdrawn, and its receipt can be copied" {
+  var queue = ShedQueue<Request>.new(usual)
+  (given, drops) = queue.push_with_receipt(Request { id: 1 }, at(0ms))
+  expect answer_all(drops) == []
+  copies = List.filled(2, given else panic("the queue has room"))
+  expect answer_all(queue.withdraw(copies[0], at(1ms))) == [drop(1, :withdrawn)]
+  expect answer_all(queue.withdraw(copies[1], at(1ms))) == []
+  expect answer_all(queue.close()) == []
+}
+
 // If a call's work grew with the backlog, this would take some 10^11 steps and run out of time.
 test "calls stay cheap with a backlog of half a million, in both orders" {
   backlog = 500_000

@@ -54,6 +54,9 @@ for call in 'push(1, now)' 'push_with_receipt(1, now)' 'pop(now)' 'expire(now)' 
   refused unused-value Int '_ = queue.push(0, now)' "queue.$call" 'Console.print("done")'
 done
 
+refused unused-value Int 'receipt = queue.push_with_receipt(1, now).0 else return' \
+  'queue.withdraw(receipt, now)' 'Console.print("done")'
+
 # A part of it can, as in `queue.pop(now).0`, unless the items have to be finished. Then neither
 # the drops nor the queue can be left behind.
 close='for drop in take queue.close() { Request { id: _ } = take drop.item }'

@@ -1,7 +1,7 @@
-// Compares the queue with a slow model that's written from the words of SPEC.md. The model goes
-// through every microsecond, records the oldest wait in each, and takes the minimum of an interval.
+// Compares the queue with a slow model that's written from the words of SPEC.md and NOTES.md. It
+// goes through every microsecond, records the oldest wait in each, and takes an interval's minimum.
 import random
-import shedqueue { Drop, Reason, Settings, ShedQueue }
+import shedqueue { Drop, Reason, Receipt, Settings, ShedQueue }
 
 // These are all small, so that a few steps reach overload, a full queue and each boundary.
 type Limits { capacity: Int, target: Int, interval: Int, timeout: Int, overload_timeout: Int }
@@ -72,12 +72,21 @@ fn Model.pop(edit self) -> Int? {
   waiter.id
 }
 
+fn Model.is_waiting(self, id: Int) -> Bool { @waiters.any(waiter => waiter.id == id) }
+
+fn Model.withdraw(edit self, id: Int) {
+  @expire()
+  if @is_waiting(id) { @drop(id, :withdrawn) }
+  @observe()
+}
+
 fn Model.drain(edit self) {
   for waiter in copy @waiters { @drop(waiter.id, :drained) }
   @observe()
 }
 
-type Call = push | pop | expire | drain
+// A withdrawal says how many receipts to count back from the latest, and stops at the first.
+type Call = push | push_with_receipt | pop | withdraw(Int) | expire | drain
 
 // The clock moves by `step`, which may be backwards, and then the call is made.
 data Step { step: Int, call: Call }
@@ -85,6 +94,7 @@ data Step { step: Int, call: Call }
 // Takes the steps in both the queue and the model, and returns the reasons that came up.
 fn compare(limits: Limits, steps: [Step]) -> Set<Reason> {
   var model = Model { limits }, clock = 0, reasons = Set<Reason>()
+  var receipts = List<(Int, Receipt)>()
   var queue = ShedQueue<Int>.new(Settings {
     capacity: limits.capacity,
     target: limits.target * 1us,
@@ -94,6 +104,7 @@ fn compare(limits: Limits, steps: [Step]) -> Set<Reason> {
   })
 
   for id, Step { step, call } in steps {
+    if call is :withdraw(_) and receipts.is_empty() { continue }
     if call is not :drain {
       clock = max(clock + step, 0)
       model.pass_time(clock)
@@ -104,6 +115,18 @@ fn compare(limits: Limits, steps: [Step]) -> Set<Reason> {
       :push => {
         model.push(id)
         queue.push(id, now)
+      }
+      :push_with_receipt => {
+        model.push(id)
+        (given, dropped) = queue.push_with_receipt(id, now)
+        expect (given is not none) == model.is_waiting(id)
+        if given is some(receipt) { receipts.push((id, receipt)) }
+        dropped
+      }
+      :withdraw(back) => {
+        (owner, receipt) = receipts[max(receipts.size - 1 - back, 0)]
+        model.withdraw(owner)
+        queue.withdraw(receipt, now)
       }
       :pop => {
         (item, dropped) = queue.pop(now)
@@ -123,6 +146,7 @@ fn compare(limits: Limits, steps: [Step]) -> Set<Reason> {
     expect drops == replace(edit model.drops, [])
     expect queue.size() == model.waiters.size and queue.is_overloaded() == model.is_overloaded
     expect queue.oldest_wait() == model.oldest_wait() * 1us
+    for (owner, receipt) in receipts { expect queue.is_waiting(receipt) == model.is_waiting(owner) }
     reasons.extend(drops.map(drop => drop.reason))
   }
 
@@ -131,7 +155,7 @@ fn compare(limits: Limits, steps: [Step]) -> Set<Reason> {
 }
 
 // A run whose load changes every 50 steps, between idle and twice what's served.
-fn compare_long_run(seed: u64) -> Set<Reason> {
+fn compare_long_run(seed: u64, has_receipts: Bool) -> Set<Reason> {
   var rng = random.new(seed), steps = List<Step>()
   timeout = 1 + rng.below(30)
   limits = Limits {
@@ -153,26 +177,45 @@ fn compare_long_run(seed: u64) -> Set<Reason> {
         else => :pop
       }
 
-      steps.push(Step { step, call })
+      if has_receipts and rng.below(4) == 0 {
+        steps.push(Step { step, call: :withdraw(rng.below(2 * limits.capacity)) })
+      }
+
+      wants_receipt = has_receipts and call is :push and rng.below(4) != 0
+      steps.push(Step { step, call: if wants_receipt { :push_with_receipt } else { call } })
     }
   }
 
   compare(limits, steps)
 }
 
-test "the queue agrees with the model over long runs" (seed: u64) { _ = compare_long_run(seed) }
+test "the queue agrees with the model over long runs" (seed: u64) {
+  _ = compare_long_run(seed, has_receipts: each(false, true))
+}
 
 test "those runs reach every reason for a drop" {
   var reasons = Set<Reason>()
-  for seed in 0..100 { reasons.add_all(compare_long_run(u64(seed))) }
+  for seed in 0..100 {
+    reasons.add_all(compare_long_run(u64(seed), has_receipts: true))
+  }
+
   expect reasons == Set.of(Reason.all)
+}
+
+// Tries every run of five of these calls, each after every one of these moves of the clock.
+fn compare_every_run(limits: Limits, calls: [Call], moves: [Int]) {
+  choices = calls.flat_map(call => moves.map(step => Step { step, call }))
+  for run in 0..choices.size.pow(5) {
+    _ = compare(limits, List.filled_by(5, i => choices[run / choices.size.pow(i) % choices.size]))
+  }
 }
 
 test "the queue agrees with the model on every run of five calls" {
   limits = Limits { capacity: 2, target: each(0, 1), interval: 1, timeout: 4, overload_timeout: 3 }
-  calls: List<Call> = [:push, :pop]
-  choices = calls.flat_map(call => [-1, 0, 1, 2].map(step => Step { step, call }))
-  for run in 0..choices.size.pow(5) {
-    _ = compare(limits, List.filled_by(5, i => choices[run / choices.size.pow(i) % choices.size]))
-  }
+  compare_every_run(limits, [:push, :pop], [-1, 0, 1, 2])
+}
+
+test "and on every run of five with withdrawals" {
+  limits = Limits { capacity: 3, target: each(0, 1), interval: 1, timeout: 4, overload_timeout: 3 }
+  compare_every_run(limits, [:push_with_receipt, :pop, :withdraw(0), :withdraw(1)], [0, 1, 2])
 }
