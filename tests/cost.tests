@@ -2,7 +2,9 @@
 // a fraction of a second. If a call walked the backlog, it would visit over 5 * 10^11 items, which
 // is far past the limit on a test's steps. So if a run doesn't finish, mend the queue, and don't
 // add a `set_time_limit`.
-import shedqueue { Drop, Reason, Settings, ShedQueue }
+import random
+import shedqueue { Drop, Reason, Receipt, Settings, ShedQueue }
+import tasks
 
 const backlog = 2_000_000
 const rounds = 400_000
@@ -104,4 +106,75 @@ test "overload starts and ends cheaply, and a drain is cheap, after a large back
       expect queue.drain() == [Drop { item: round, reason: :drained }]
     }
   }
+}
+
+fn empty_queue(capacity: Int) -> ShedQueue<Int> {
+  ShedQueue.new(Settings {
+    capacity,
+    target: 5ms,
+    interval: 100ms,
+    timeout: 500ms,
+    overload_timeout: 400ms,
+  })
+}
+
+fn accept(edit queue: ShedQueue<Int>, item: Int) -> Receipt {
+  (receipt, drops) = queue.push_with_receipt(item, at(0))
+  expect drops == []
+  receipt else panic("an item that isn't refused gets a receipt")
+}
+
+fn hang_up(edit queue: ShedQueue<Int>, item: Int, receipt: Receipt) {
+  expect queue.is_waiting(receipt)
+  expect queue.withdraw(receipt, at(0)) == [Drop { item, reason: :withdrawn }]
+  expect not queue.is_waiting(receipt) and queue.withdraw(receipt, at(0)) == []
+}
+
+// A queue that was given the numbers from 1 to `backlog`, and has only the first and the last left.
+fn queue_after_a_crowd_hangs_up() -> ShedQueue<Int> {
+  var queue = empty_queue(backlog), rng = random.new(1)
+  var clients = List.filled_by(backlog, i => (i + 1, accept(edit queue, i + 1)))
+  rng.shuffle(edit clients[1..backlog - 1])
+  for (item, receipt) in clients[1..backlog - 1] { hang_up(edit queue, item, receipt) }
+  queue
+}
+
+test "a crowd hangs up cheaply, in any order" {
+  var queue = queue_after_a_crowd_hangs_up()
+  for item in [1, backlog] { expect queue.pop(at(0)) == (item, []) }
+}
+
+test "the other calls stay cheap once the crowd has gone" {
+  is_overloaded = each(false, true)
+  var queue = queue_after_a_crowd_hangs_up()
+  now = at(if is_overloaded { 110_000 } else { 0 })
+  for round in 0..rounds {
+    expect queue.push(-round, now) == [] and queue.expire(now) == [] and queue.size() == 3
+    expect queue.pop(now).1 == [] and queue.is_overloaded() == is_overloaded
+  }
+
+  for round in 0..rounds {
+    expect queue.drain().size == 2 and queue.push(round, now) == [] and queue.push(0, now) == []
+  }
+}
+
+// Pushes 0, and then the numbers from 1 to `last`, each of which replaces the one before it.
+fn replace_up_to(last: Int) {
+  var queue = empty_queue(4)
+  _ = accept(edit queue, 0)
+  var previous = accept(edit queue, 1)
+  for item in 2..=last {
+    receipt = accept(edit queue, item)
+    hang_up(edit queue, item - 1, previous)
+    previous = receipt
+  }
+
+  expect queue.size() == 2
+  for item in [0, last] { expect queue.pop(at(0)) == (item, []) }
+}
+
+// Keeping even one bit for each withdrawal would go over this limit.
+test "nothing piles up while ten million items are withdrawn" {
+  last = each(10_000, 10_000_000)
+  tasks.isolated(limits: tasks.Limits { memory: 1 << 20 }, () => replace_up_to(last))
 }

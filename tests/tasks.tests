@@ -1,15 +1,36 @@
 // Shares one queue among tasks, as a server would.
-import shedqueue { Drop, Settings, ShedQueue }
+import shedqueue { Drop, Receipt, Settings, ShedQueue }
 import tasks
+
+const settings = Settings {
+  capacity: 6,
+  target: 2ms,
+  interval: 10ms,
+  timeout: 30ms,
+  overload_timeout: 8ms,
+}
 
 // Records each item that comes back, whichever way it does.
 type Desk { queue: ShedQueue<Int>, returned: List<Int> = [] }
 
-shared port Inbox = Desk { submit, serve, finish }
+shared port Inbox = Desk { submit, submit_with_receipt, withdraw, serve, finish }
 
 fn Desk.record(edit self, drops: [Drop<Int>]) { @returned.extend(drops.map(drop => drop.item)) }
 
 fn Desk.submit(edit self, id: Int, now: MonotonicTime) { @record(@queue.push(id, now)) }
+
+fn Desk.submit_with_receipt(edit self, id: Int, now: MonotonicTime) -> Receipt? {
+  (receipt, drops) = @queue.push_with_receipt(id, now)
+  @record(drops)
+  receipt
+}
+
+// Returns the items that came back as withdrawn.
+fn Desk.withdraw(edit self, receipt: Receipt, now: MonotonicTime) -> List<Int> {
+  drops = @queue.withdraw(receipt, now)
+  @record(drops)
+  drops.filter(drop => drop.reason is :withdrawn).map(drop => drop.item)
+}
 
 fn Desk.serve(edit self, now: MonotonicTime) {
   (next, drops) = @queue.pop(now)
@@ -30,14 +51,6 @@ fn stale_time(pause: Duration) -> MonotonicTime {
 }
 
 test "with four producers and two workers at once, every item comes back exactly once" {
-  settings = Settings {
-    capacity: 6,
-    target: 2ms,
-    interval: 10ms,
-    timeout: 30ms,
-    overload_timeout: 8ms,
-  }
-
   simulate(() => with Inbox = Desk { queue: ShedQueue.new(settings) } {
     _ = tasks.all(
       () => tasks.map_index(4, producer => {
@@ -51,5 +64,29 @@ test "with four producers and two workers at once, every item comes back exactly
     )
 
     expect Inbox.finish() == List.filled_by(80, id => id)
+  })
+}
+
+// Hands copies of an item's receipt to two tasks, which both hang up. Returns whether either won.
+fn submit_and_hang_up(id: Int) -> Bool {
+  receipt = Inbox.submit_with_receipt(id, stale_time(1ms)) else return false
+  withdrawn = tasks.map_index(2, _ => Inbox.withdraw(receipt, stale_time(id % 4 * 1ms))).join([])
+  expect withdrawn == [] or withdrawn == [id]
+  withdrawn == [id]
+}
+
+test "hang-ups race with delivery and with each other, and every item comes back exactly once" {
+  simulate(() => with Inbox = Desk { queue: ShedQueue.new(settings) } {
+    (withdrawals, _) = tasks.all(
+      () => tasks.map_index(4, client => {
+        List.filled_by(20, n => submit_and_hang_up(client * 20 + n))
+      }),
+      () => tasks.map_index(2, _ => {
+        for _ in 0..15 { Inbox.serve(stale_time(3ms)) }
+      }),
+    )
+
+    expect Inbox.finish() == List.filled_by(80, id => id)
+    expect Set.of(withdrawals.join([])) == Set.of([false, true])
   })
 }
