@@ -27,20 +27,56 @@ pub type Line<T: Owned + Any> {
   // The entries' receipts, from front to back. This is what the links stand for.
   pub readonly receipts: ProofOnly<List<Receipt>> = proof_only([]),
 }
+  // Each slot either holds the entry of just one of those receipts, or is listed once as vacant.
+  claim @receipts.size + @vacant.size == @slots.size
+  claim every receipt in @receipts { @holds(receipt) and @has_given(receipt) }
+  claim every j, later in @receipts {
+    every i in 0..j { @receipts[i].slot != later.slot }
+  }
+  claim every index, slot in @slots {
+    slot.entry is none or any receipt in @receipts { receipt.slot == index }
+  }
 
-pub fn Line.new() -> Line<T> { Line {} }
+  claim every slot in @vacant { slot < @slots.size and @slots[slot].entry is none }
+  claim every j, later in @vacant {
+    every i in 0..j { @vacant[i] != later }
+  }
 
-pub fn Line.size(self) -> Size { @slots.size - @vacant.size }
+  // The links follow the receipts.
+  claim if not @receipts.is_empty() {
+    @front == @receipts[0].slot and @back == @receipts[@receipts.size - 1].slot
+  }
+
+  claim every i in 1..@receipts.size {
+    @slots[@receipts[i - 1].slot].next == @receipts[i].slot
+      and @slots[@receipts[i].slot].previous == @receipts[i - 1].slot
+  }
+
+pub fn Line.new() -> Line<T> {
+  claim result.receipts.is_empty()
+
+  Line {}
+}
+
+pub fn Line.size(self) -> Size {
+  claim result == @receipts.size
+
+  @slots.size - @vacant.size
+}
 
 pub fn Line.is_empty(self) -> Bool { @size() == 0 }
 
 // When the entry at the front arrived.
 pub fn Line.first_arrival(self) -> MonotonicTime? {
+  claim result == @entries().first()?.arrived
+
   if @is_empty() { none } else { @slots[@front].entry?.arrived }
 }
 
 // Whether the entry that was given this receipt is still here.
 pub fn Line.has(self, receipt: Receipt) -> Bool {
+  claim result == @receipts.has(receipt)
+
   receipt.slot < @slots.size
     and @slots[receipt.slot].serial == receipt.serial
     and @slots[receipt.slot].entry is not none
@@ -48,6 +84,10 @@ pub fn Line.has(self, receipt: Receipt) -> Bool {
 
 // Adds an entry, and returns a receipt that this line has never given before.
 pub fn Line.push_back(edit self, take entry: Entry<T>) -> Receipt {
+  claim identical(@entries(), (old self).entries() + [old entry])
+  claim @receipts == old @receipts + [result]
+  claim not (old self).has_given(result) and @remembers_receipts_of(old self)
+
   was_empty = @is_empty()
   serial = @next_serial
   var slot: Size = @slots.size
@@ -73,24 +113,30 @@ pub fn Line.push_back(edit self, take entry: Entry<T>) -> Receipt {
 
 pub fn Line.remove_first(edit self) -> Entry<T> {
   require not @is_empty()
+  claim @is_without(old self, 0, result)
 
   @vacate(@front)
 }
 
 pub fn Line.remove_last(edit self) -> Entry<T> {
   require not @is_empty()
+  claim @is_without(old self, (old @receipts).size - 1, result)
 
   @vacate(@back)
 }
 
 pub fn Line.remove(edit self, receipt: Receipt) -> Entry<T> {
   require @has(receipt)
+  claim (old @receipts).find(receipt) is some(position) and @is_without(old self, position, result)
 
   @vacate(receipt.slot)
 }
 
 fn Line.vacate(edit self, slot: Size) -> Entry<T> {
-  spec position = @receipts.find_where(receipt => receipt.slot == slot) else 0
+  proved require slot < @slots.size and @slots[slot].entry is not none
+  spec position = (old @receipts).find_where(receipt => receipt.slot == slot) else 0
+  claim @is_without(old self, position, result)
+
   @receipts = proof_only(@receipts.without(position))
 
   previous = @slots[slot].previous
@@ -104,6 +150,7 @@ fn Line.vacate(edit self, slot: Size) -> Entry<T> {
 // Frees an empty line's memory. Its old receipts still find nothing once it's used again.
 pub fn Line.shrink(edit self) {
   require @is_empty()
+  claim @receipts.is_empty() and @remembers_receipts_of(old self)
 
   if @next_serial < last_serial {
     replace(edit self, Line { next_serial: @next_serial }).close()
@@ -125,7 +172,39 @@ fn discard_vacant<T: Owned + Any>(take slot: Slot<T>) {
   if take entry is not none { never }
 }
 
+// The claims above are written in terms of these definitions, which are never compiled.
+
 // The entries, from front to back.
 pub spec fn Line.entries(self) -> List<Entry<T>> {
+  opaque
+
+  claim result.size == @receipts.size
+
   @receipts.map(receipt => @slots[receipt.slot].entry else never)
+}
+
+// True of every receipt that this line has given, and of none that it will give.
+pub spec fn Line.has_given(self, receipt: Receipt) -> Bool {
+  receipt.serial < @next_serial or (@next_serial == last_serial and receipt.slot < @slots.size)
+}
+
+pub spec fn Line.remembers_receipts_of(self, before: Line<T>) -> Bool {
+  every receipt: Receipt {
+    if before.has_given(receipt) { @has_given(receipt) }
+  }
+}
+
+// Whether this is the line `before` without `entry`, which stood at `position`.
+pub spec fn Line.is_without(self, before: Line<T>, position: Int, entry: Entry<T>) -> Bool {
+  0 <= position < before.receipts.size
+    and identical(entry, before.entries()[position])
+    and identical(@entries(), before.entries().without(position))
+    and @receipts == before.receipts.without(position)
+    and @remembers_receipts_of(before)
+}
+
+spec fn Line.holds(self, receipt: Receipt) -> Bool {
+  @slots.get(receipt.slot) is some(slot)
+    and slot.serial == receipt.serial
+    and slot.entry is not none
 }

@@ -89,6 +89,9 @@ pub unique type ShedQueue<T: Owned + Any> {
     if @oldest_wait() > @settings.target { @backlog_start() == (old self).backlog_start() }
   }
 
+  // A receipt that has been given is never given again, even after a drain.
+  claim every pub method { @waiting.remembers_receipts_of(old @waiting) }
+
 pub fn ShedQueue.new(settings: Settings) -> ShedQueue<T> fails SettingsError {
   claim succeeds == settings.are_valid()
   claim if succeeds { result.settings == settings and result.entries().is_empty() }
@@ -135,28 +138,17 @@ pub fn ShedQueue.is_overloaded(self) -> Bool {
 }
 
 // Whether a receipt's item was waiting when the last call ended, even if it has expired since.
-pub fn ShedQueue.is_waiting(self, receipt: Receipt) -> Bool { @waiting.has(receipt) }
+pub fn ShedQueue.is_waiting(self, receipt: Receipt) -> Bool {
+  claim result == @receipts().has(receipt)
+
+  @waiting.has(receipt)
+}
 
 // Adds an item, and returns the items that were dropped, oldest first. If the queue is still full
 // once the expired ones have gone, it also drops the item that it would have served last. That's
 // the new one, or under overload the oldest.
 pub fn ShedQueue.push(edit self, take item: T, now: MonotonicTime) -> List<Drop<T>> {
-  spec stale = (old self).stale_count(now)
-  spec fresh = (old self).entries()[stale..]
-  spec entry = Entry { item: old item, arrived: max(old @time, now) }
-
-  claim @time == max(old @time, now) and @settings == old @settings
-  claim (old self).are_stale_drops(result[..stale], now)
-  claim @is_overloaded() == ((old self).is_overloaded_at(now) and not fresh.is_empty())
-  claim if fresh.size < @settings.capacity {
-    result.size == stale and identical(@entries(), fresh + [entry])
-  } else if @is_overloaded() {
-    identical(result[stale..], [Drop { item: fresh[0].item, reason: :displaced }])
-      and identical(@entries(), fresh[1..] + [entry])
-  } else {
-    identical(result[stale..], [Drop { item: old item, reason: :refused }])
-      and identical(@entries(), fresh)
-  }
+  claim @is_after_push(old self, old item, now, result)
 
   (_, drops) = @push_with_receipt(item, now)
   drops
@@ -168,6 +160,10 @@ pub fn ShedQueue.push_with_receipt(
   take item: T,
   now: MonotonicTime,
 ) -> (Receipt?, List<Drop<T>>) {
+  claim @is_after_push(old self, old item, now, result.1)
+  claim (result.0 is none) == (result.1.last()?.reason == :refused)
+  claim if result.0 is some(receipt) { @receipts().last() == receipt }
+
   var drops = @expire(now)
   if @waiting.size() >= @settings.capacity {
     if not @detector.is_overloaded {
@@ -186,7 +182,8 @@ pub fn ShedQueue.push_with_receipt(
 // Returns the next item to work on, if there is one, and the items that were dropped, oldest first.
 // The next item is the oldest that hasn't expired, or under overload the newest.
 pub fn ShedQueue.pop(edit self, now: MonotonicTime) -> (T?, List<Drop<T>>) {
-  spec fresh = (old self).entries()[(old self).stale_count(now)..]
+  spec stale = (old self).stale_count(now)
+  spec fresh = (old self).entries()[stale..]
 
   claim @time == max(old @time, now) and @settings == old @settings
   claim (old self).are_stale_drops(result.1, now)
@@ -195,7 +192,9 @@ pub fn ShedQueue.pop(edit self, now: MonotonicTime) -> (T?, List<Drop<T>>) {
     result.0 is none and @entries().is_empty()
   } else {
     next = if (old self).is_overloaded_at(now) { fresh.size - 1 } else { 0 }
-    identical(result.0, some(fresh[next].item)) and identical(@entries(), fresh.without(next))
+    identical(result.0, some(fresh[next].item))
+      and identical(@entries(), fresh.without(next))
+      and @receipts() == (old self).receipts()[stale..].without(next)
   }
 
   drops = @expire(now)
@@ -209,6 +208,21 @@ pub fn ShedQueue.pop(edit self, now: MonotonicTime) -> (T?, List<Drop<T>>) {
 // Takes back a receipt's item, wherever it stands. Returns the items that have waited too long,
 // oldest first, and then that one if it was still waiting. It's no error if it has already left.
 pub fn ShedQueue.withdraw(edit self, receipt: Receipt, now: MonotonicTime) -> List<Drop<T>> {
+  spec stale = (old self).stale_count(now)
+  spec fresh = (old self).entries()[stale..]
+  spec fresh_receipts = (old self).receipts()[stale..]
+
+  claim @time == max(old @time, now) and @settings == old @settings
+  claim (old self).are_stale_drops(result[..stale], now)
+  claim @is_overloaded() == ((old self).is_overloaded_at(now) and not @entries().is_empty())
+  claim if fresh_receipts.find(receipt) is some(position) {
+    identical(result[stale..], [Drop { item: fresh[position].item, reason: :withdrawn }])
+      and identical(@entries(), fresh.without(position))
+      and @receipts() == fresh_receipts.without(position)
+  } else {
+    result.size == stale and identical(@entries(), fresh) and @receipts() == fresh_receipts
+  }
+
   var drops = @expire(now)
   if not @waiting.has(receipt) { return drops }
   Entry { item, .. } = @waiting.remove(receipt)
@@ -223,6 +237,7 @@ pub fn ShedQueue.expire(edit self, now: MonotonicTime) -> List<Drop<T>> {
   claim @time == max(old @time, now) and @settings == old @settings
   claim (old self).are_stale_drops(result, now)
   claim identical(@entries(), (old self).entries()[result.size..])
+  claim @receipts() == (old self).receipts()[result.size..]
   claim @is_overloaded() == ((old self).is_overloaded_at(now) and not @entries().is_empty())
 
   @time = max(@time, now)
@@ -235,6 +250,8 @@ pub fn ShedQueue.expire(edit self, now: MonotonicTime) -> List<Drop<T>> {
   while @waiting.first_arrival() is some(arrived) and @time - arrived >= timeout {
     // The items that have left the front are the drops so far, each with its true reason.
     invariant identical(@waiting.entries(), (old self).entries()[drops.size..])
+    invariant @waiting.receipts == (old self).receipts()[drops.size..]
+    invariant @waiting.remembers_receipts_of(old @waiting)
     invariant every i, drop in drops { (old self).is_stale_drop(drop, i, now) }
 
     reason: Reason = if @time - arrived >= @settings.timeout { :expired } else { :shed }
@@ -274,8 +291,18 @@ fn drop_oldest<T: Owned + Any>(edit waiting: Line<T>, reason: Reason) -> Drop<T>
 }
 
 fn drop_all<T: Owned + Any>(edit waiting: Line<T>) -> List<Drop<T>> {
+  claim are_drained(result, (old waiting).entries())
+  claim waiting.is_empty() and waiting.remembers_receipts_of(old waiting)
+
   var drops = List<Drop<T>>()
-  while not waiting.is_empty() { drops.push(drop_oldest(edit waiting, :drained)) }
+  while not waiting.is_empty() {
+    invariant identical(waiting.entries(), (old waiting).entries()[drops.size..])
+    invariant are_drained(drops, (old waiting).entries()[..drops.size])
+    invariant waiting.remembers_receipts_of(old waiting)
+
+    drops.push(drop_oldest(edit waiting, :drained))
+  }
+
   drops
 }
 
@@ -287,6 +314,13 @@ pub spec fn Settings.are_valid(self) -> Bool {
 
 // What's waiting, from the first that was accepted to the last.
 pub spec fn ShedQueue.entries(self) -> List<Entry<T>> { @waiting.entries() }
+
+// The receipt for each of those entries. One that was added by `push` has a receipt that nobody
+// holds.
+pub spec fn ShedQueue.receipts(self) -> List<Receipt> { @waiting.receipts }
+
+// True of every receipt that this queue has given, and of none that it will give.
+pub spec fn ShedQueue.has_given(self, receipt: Receipt) -> Bool { @waiting.has_given(receipt) }
 
 // If items are waiting, their oldest wait has been above the target since this time plus the
 // target.
@@ -313,6 +347,42 @@ pub spec fn ShedQueue.stale_count(self, now: MonotonicTime) -> Int {
 // Whether `drops` are all the items that have waited too long by `now`, oldest first.
 pub spec fn ShedQueue.are_stale_drops(self, drops: [Drop<T>], now: MonotonicTime) -> Bool {
   drops.size == @stale_count(now) and every i, drop in drops { @is_stale_drop(drop, i, now) }
+}
+
+// Whether this queue and `drops` are what pushing `item` to the queue `before` has to leave.
+pub spec fn ShedQueue.is_after_push(
+  self,
+  before: ShedQueue<T>,
+  item: T,
+  now: MonotonicTime,
+  drops: [Drop<T>],
+) -> Bool {
+  stale = before.stale_count(now)
+  fresh = before.entries()[stale..]
+  fresh_receipts = before.receipts()[stale..]
+  entry = Entry { item, arrived: max(before.time, now) }
+  receipt = @receipts().last() else return false
+
+  @time == max(before.time, now)
+    and @settings == before.settings
+    and drops.size >= stale
+    and before.are_stale_drops(drops[..stale], now)
+    and @is_overloaded() == (before.is_overloaded_at(now) and not fresh.is_empty())
+    and if fresh.size < @settings.capacity {
+      drops.size == stale
+        and identical(@entries(), fresh + [entry])
+        and @receipts() == fresh_receipts + [receipt]
+        and not before.has_given(receipt)
+    } else if @is_overloaded() {
+      identical(drops[stale..], [Drop { item: fresh[0].item, reason: :displaced }])
+        and identical(@entries(), fresh[1..] + [entry])
+        and @receipts() == fresh_receipts[1..] + [receipt]
+        and not before.has_given(receipt)
+    } else {
+      identical(drops[stale..], [Drop { item, reason: :refused }])
+        and identical(@entries(), fresh)
+        and @receipts() == fresh_receipts
+    }
 }
 
 // Whether `drop` is the item at `index`, which has waited too long, with the true reason.
