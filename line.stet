@@ -47,10 +47,7 @@ pub type Line<T: Owned + Any> {
     @front == @receipts[0].slot and @back == @receipts[@receipts.size - 1].slot
   }
 
-  claim every i in 1..@receipts.size {
-    @slots[@receipts[i - 1].slot].next == @receipts[i].slot
-      and @slots[@receipts[i].slot].previous == @receipts[i - 1].slot
-  }
+  claim every i in 1..@receipts.size { are_linked(@slots, @receipts[i - 1], @receipts[i]) }
 
 pub fn Line.new() -> Line<T> {
   claim result.receipts.is_empty()
@@ -137,14 +134,36 @@ fn Line.vacate(edit self, slot: Size) -> Entry<T> {
   spec position = (old @receipts).find_where(receipt => receipt.slot == slot) else 0
   claim @is_without(old self, position, result)
 
-  @receipts = proof_only(@receipts.without(position))
-
+  spec order = @receipts
   previous = @slots[slot].previous
   next = @slots[slot].next
+
+  // These steps keep the proof short, since a user's release repeats it for their type of item.
+  prove 0 <= position < order.size and order[position].slot == slot
+  prove (slot == @front) == (position == 0) and (slot == @back) == (position == order.size - 1)
+  prove if position > 0 { previous == order[position - 1].slot }
+  prove if position < order.size - 1 { next == order[position + 1].slot }
+
   if slot == @front { @front = next } else { @slots[previous].next = next }
   if slot == @back { @back = previous } else { @slots[next].previous = previous }
   @vacant.push(slot)
-  @slots[slot].entry.take() else never
+  @receipts = proof_only(order.without(position))
+  entry = @slots[slot].entry.take() else never
+
+  // Only the links across the gap have changed.
+  prove every i in 1..order.size {
+    i == position or i == position + 1 or are_linked(@slots, order[i - 1], order[i])
+  }
+
+  prove if 0 < position < order.size - 1 {
+    are_linked(@slots, order[position - 1], order[position + 1])
+  }
+
+  prove every i, receipt in order {
+    i == position or identical(@slots[receipt.slot].entry, (old @slots)[receipt.slot].entry)
+  }
+
+  entry
 }
 
 // Frees an empty line's memory. Its old receipts still find nothing once it's used again.
@@ -207,4 +226,8 @@ spec fn Line.holds(self, receipt: Receipt) -> Bool {
   @slots.get(receipt.slot) is some(slot)
     and slot.serial == receipt.serial
     and slot.entry is not none
+}
+
+spec fn are_linked<T: Owned + Any>(slots: [Slot<T>], ahead: Receipt, behind: Receipt) -> Bool {
+  slots.get(ahead.slot)?.next == behind.slot and slots.get(behind.slot)?.previous == ahead.slot
 }

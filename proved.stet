@@ -1,16 +1,19 @@
 // The harms that must never happen, proved for any series of calls, whose times may be in any
 // order. The package's users can't import this file, which is only here for its proofs.
-import ./shedqueue { Drop, Entry, Settings, ShedQueue }
+import ./shedqueue { Drop, Entry, Receipt, Settings, ShedQueue }
 
 // Each item says which push it was and when that happened, so no two are alike, and its true age
 // doesn't depend on the queue's books.
 pub data Item { number: Int, pushed: MonotonicTime }
 
-pub type Action = push | pop | expire | drain
+// A withdrawal may bring any receipt at all, even one from another queue.
+pub type Action = push | push_with_receipt | pop | withdraw(Receipt) | expire | drain
 pub data Call { action: Action, now: MonotonicTime }
 
+fn Call.is_push(self) -> Bool { @action is :push | :push_with_receipt }
+
 // What one call gave back.
-data Outcome { delivered: Item?, drops: List<Drop<Item>> }
+data Outcome { delivered: Item?, drops: List<Drop<Item>>, receipt: Receipt? = none }
 
 // A queue's user, who keeps books of their own. Every call preserves these claims, so a rule that's
 // proved of any Caller holds after any series of earlier calls.
@@ -37,10 +40,17 @@ fn Caller.make(edit self, call: Call) -> Outcome {
       @pushes += 1
       Outcome { delivered: none, drops: @queue.push(item, call.now) }
     }
+    :push_with_receipt => {
+      item = Item { number: @pushes, pushed: @clock }
+      @pushes += 1
+      (receipt, drops) = @queue.push_with_receipt(item, call.now)
+      Outcome { delivered: none, drops, receipt }
+    }
     :pop => {
       (delivered, drops) = @queue.pop(call.now)
       Outcome { delivered, drops }
     }
+    :withdraw(receipt) => Outcome { delivered: none, drops: @queue.withdraw(receipt, call.now) }
     :expire => Outcome { delivered: none, drops: @queue.expire(call.now) }
     :drain => Outcome { delivered: none, drops: @queue.drain() }
   }
@@ -72,7 +82,8 @@ fn shows_overload(caller: Caller, outcome: Outcome) -> Bool {
 }
 
 // No item leaves ahead of one that was accepted before it, whether it's delivered or dropped. The
-// one exception is an item that's delivered while the queue stays overloaded.
+// exceptions are an item that's withdrawn, and one that's delivered while the queue stays
+// overloaded.
 pub fn items_leave_in_arrival_order(edit caller: Caller, calls: [Call]) -> Bool {
   claim result
 
@@ -91,7 +102,7 @@ pub fn items_leave_in_arrival_order(edit caller: Caller, calls: [Call]) -> Bool 
 
       if drop.reason is :refused { continue }
       if drop.item.number <= last { return false }
-      last = drop.item.number
+      if drop.reason is not :withdrawn { last = drop.item.number }
     }
 
     item = outcome.delivered else continue
@@ -125,7 +136,7 @@ pub fn size_counts_what_is_owed(edit caller: Caller, calls: [Call]) -> Bool {
     invariant owed == caller.queue.entries().size and caller.queue.settings.capacity == capacity
 
     outcome = caller.make(call)
-    if call.action is :push { owed += 1 }
+    if call.is_push() { owed += 1 }
     if outcome.delivered is not none { owed -= 1 }
     owed -= outcome.drops.size
     if caller.queue.size() != owed or owed > capacity { return false }
@@ -142,7 +153,7 @@ pub fn nothing_is_dropped_without_cause(edit caller: Caller, calls: [Call]) -> B
   settings = caller.queue.settings
   for call in calls {
     outcome = caller.make(call)
-    was_pushed_when_full = call.action is :push and caller.queue.size() == settings.capacity
+    was_pushed_when_full = call.is_push() and caller.queue.size() == settings.capacity
     for Drop { item, reason } in outcome.drops {
       waited = caller.clock - item.pushed
       is_newcomer = item.number == caller.pushes - 1
@@ -152,7 +163,7 @@ pub fn nothing_is_dropped_without_cause(edit caller: Caller, calls: [Call]) -> B
         :refused => was_pushed_when_full and is_newcomer and not caller.queue.is_overloaded()
         :displaced => was_pushed_when_full and not is_newcomer and caller.queue.is_overloaded()
         :drained => call.action is :drain
-        :withdrawn => false
+        :withdrawn => call.action is :withdraw(_) and waited < settings.timeout
       }
 
       if not has_cause { return false }
@@ -185,20 +196,26 @@ fn count_change(edit caller: Caller, call: Call, item: Item) -> Int {
     cases call.action
   }
 
-  spec stale = caller.queue.stale_count(call.now)
+  spec queue = caller.queue
+  spec stale = queue.stale_count(call.now)
   number = caller.pushes
   outcome = caller.make(call)
-  proof if call.action is :drain {
+  newcomer = Item { number, pushed: caller.clock }
+  proof if call.is_push() {
+    push_counts(queue, caller.queue, newcomer, call.now, outcome.drops, item)
+  } else if call.action is :drain {
     same_counts(outcome.drops, before, item)
   } else {
-    same_counts(outcome.drops[..stale], before[..stale], item)
+    stale_counts(queue, call.now, outcome.drops, item)
   }
 
-  // The stale items come back as drops, so the rest of the proof is only about the fresh ones.
-  prove times_in(before, item) == times_in(before[..stale], item) + times_in(before[stale..], item)
+  proof if call.action is :withdraw(receipt)
+      and queue.receipts()[stale..].find(receipt) is some(at) {
+    count_without(before[stale..], at, item)
+  }
 
   var change = -outcome.drops.count(drop => drop.item == item)
-  if call.action is :push and item == (Item { number, pushed: caller.clock }) { change += 1 }
+  if call.is_push() and item == newcomer { change += 1 }
   if outcome.delivered == item { change -= 1 }
   change
 }
@@ -207,9 +224,47 @@ spec fn times_in(entries: [Entry<Item>], item: Item) -> Int {
   entries.count(entry => entry.item == item)
 }
 
+spec fn times_dropped(drops: [Drop<Item>], item: Item) -> Int {
+  drops.count(drop => drop.item == item)
+}
+
+proof fn push_counts(
+  before: ShedQueue<Item>,
+  after: ShedQueue<Item>,
+  newcomer: Item,
+  now: MonotonicTime,
+  drops: [Drop<Item>],
+  item: Item,
+) {
+  require after.is_after_push(before, newcomer, now, drops)
+  claim times_in(after.entries(), item) + times_dropped(drops, item)
+    == times_in(before.entries(), item) + Int(newcomer == item)
+
+  stale_counts(before, now, drops, item)
+}
+
+// The stale items come back as the first drops, so the rest of a proof is only about the fresh
+// ones.
+proof fn stale_counts(queue: ShedQueue<Item>, now: MonotonicTime, drops: [Drop<Item>], item: Item) {
+  spec stale = queue.stale_count(now)
+
+  require stale <= drops.size, queue.are_stale_drops(drops[..stale], now)
+
+  claim times_in(queue.entries(), item) - times_dropped(drops, item)
+    == times_in(queue.entries()[stale..], item) - times_dropped(drops[stale..], item)
+
+  same_counts(drops[..stale], queue.entries()[..stale], item)
+}
+
+proof fn count_without(entries: [Entry<Item>], at: Int, item: Item) {
+  require 0 <= at < entries.size
+  claim times_in(entries.without(at), item)
+    == times_in(entries, item) - Int(entries[at].item == item)
+}
+
 proof fn same_counts(drops: [Drop<Item>], entries: [Entry<Item>], item: Item) {
   require drops.size == entries.size, every i, drop in drops { drop.item == entries[i].item }
-  claim drops.count(drop => drop.item == item) == times_in(entries, item)
+  claim times_dropped(drops, item) == times_in(entries, item)
 }
 
 // If the oldest wait is within the target at the moment `calm`, which may be between two calls,
@@ -269,7 +324,7 @@ pub fn standing_overload_is_noticed(
     if outcome.drops.any(drop => drop.reason is :refused) { return false }
 
     // Overload ends with the last item of the backlog. A push may then begin a new one.
-    is_cleared = caller.queue.size() == if call.action is :push { 1 } else { 0 }
+    is_cleared = caller.queue.size() == if call.is_push() { 1 } else { 0 }
     if is_cleared and not outcome.drops.any(drop => drop.reason is :displaced) {
       return not caller.queue.is_overloaded()
     }
