@@ -267,6 +267,87 @@ proof fn same_counts(drops: [Drop<Item>], entries: [Entry<Item>], item: Item) {
   claim times_dropped(drops, item) == times_in(entries, item)
 }
 
+// A push is either refused or given a receipt, which stands for that item through any later calls.
+pub fn a_receipt_stands_for_its_item(
+  edit caller: Caller,
+  now: MonotonicTime,
+  calls: [Call],
+) -> Bool {
+  claim result
+
+  number = caller.pushes
+  push = caller.make(Call { action: :push_with_receipt, now })
+  is_refused = push.drops.any(drop => drop.item.number == number and drop.reason is :refused)
+  receipt = push.receipt else return is_refused
+  if push.returns_item(number) or not caller.queue.is_waiting(receipt) { return false }
+
+  for call in calls {
+    invariant stands_for(caller, receipt, number)
+
+    if not honors_receipt(edit caller, call, receipt, number) { return false }
+  }
+
+  true
+}
+
+// Makes a call, and returns whether it kept faith with the receipt for the item `number`.
+fn honors_receipt(edit caller: Caller, call: Call, receipt: Receipt, number: Int) -> Bool {
+  proved require stands_for(caller, receipt, number)
+  claim result and stands_for(caller, receipt, number) by { cases call.action }
+
+  spec before = caller.queue.entries()
+  spec receipts = caller.queue.receipts()
+  spec stale = if call.action is :drain { before.size } else { caller.queue.stale_count(call.now) }
+  spec at = receipts.find(receipt) else -1
+  was_waiting = caller.queue.is_waiting(receipt)
+  prove was_waiting == (at >= 0)
+  prove every i, entry in before { (entry.item.number == number) == (i == at) }
+  prove every i, held in receipts { (held == receipt) == (i == at) }
+  outcome = caller.make(call)
+  came_back = outcome.returns_item(number)
+  is_mine = call.action == :withdraw(receipt)
+  prove stale <= outcome.drops.size
+      and every i in 0..stale { outcome.drops[i].item == before[i].item } by {
+    cases call.action
+  }
+
+  prove if 0 <= at < stale { outcome.drops[at].item.number == number and came_back }
+  prove stands_for(caller, receipt, number) by { cases call.action }
+  prove if came_back { was_waiting } by { cases call.action }
+  prove if caller.queue.is_waiting(receipt) { was_waiting } by { cases call.action }
+  prove if caller.queue.is_waiting(receipt) { not came_back } by { cases call.action }
+  spec after = caller.queue.receipts()
+  prove if was_waiting and not came_back {
+    after.get(at - stale) == receipt or after.get(at - stale - 1) == receipt
+  } by {
+    cases call.action
+  }
+
+  prove if is_mine { not caller.queue.is_waiting(receipt) }
+
+  // The receipt says that the item is waiting until it comes back, and it never comes back again.
+  if caller.queue.is_waiting(receipt) != (was_waiting and not came_back) { return false }
+  if came_back and not was_waiting { return false }
+
+  // This receipt always gets the item back. It withdraws no other, and no other withdraws it.
+  if is_mine and was_waiting and not came_back { return false }
+  outcome.drops.all(
+    drop => drop.reason is not :withdrawn or (drop.item.number == number) == is_mine
+  )
+}
+
+fn Outcome.returns_item(self, number: Int) -> Bool {
+  @delivered?.number == number or @drops.any(drop => drop.item.number == number)
+}
+
+spec fn stands_for(caller: Caller, receipt: Receipt, number: Int) -> Bool {
+  number < caller.pushes
+    and caller.queue.has_given(receipt)
+    and every i, held in caller.queue.receipts() {
+      (held == receipt) == (caller.queue.entries()[i].item.number == number)
+    }
+}
+
 // If the oldest wait is within the target at the moment `calm`, which may be between two calls,
 // then overload doesn't start during the interval that follows, and nothing is shed or displaced.
 pub fn a_burst_is_not_overload(edit caller: Caller, calm: MonotonicTime, calls: [Call]) -> Bool {
