@@ -282,8 +282,6 @@ pub fn a_receipt_stands_for_its_item(
   if push.returns_item(number) or not caller.queue.is_waiting(receipt) { return false }
 
   for call in calls {
-    invariant stands_for(caller, receipt, number)
-
     if not honors_receipt(edit caller, call, receipt, number) { return false }
   }
 
@@ -293,8 +291,9 @@ pub fn a_receipt_stands_for_its_item(
 // Makes a call, and returns whether it kept faith with the receipt for the item `number`.
 fn honors_receipt(edit caller: Caller, call: Call, receipt: Receipt, number: Int) -> Bool {
   proved require stands_for(caller, receipt, number)
-  claim result and stands_for(caller, receipt, number) by { cases call.action }
+  claim result and stands_for(caller, receipt, number)
 
+  // The proof follows the item from its position `at`, which is -1 if it has already left.
   spec before = caller.queue.entries()
   spec receipts = caller.queue.receipts()
   spec stale = if call.action is :drain { before.size } else { caller.queue.stale_count(call.now) }
@@ -303,6 +302,7 @@ fn honors_receipt(edit caller: Caller, call: Call, receipt: Receipt, number: Int
   prove was_waiting == (at >= 0)
   prove every i, entry in before { (entry.item.number == number) == (i == at) }
   prove every i, held in receipts { (held == receipt) == (i == at) }
+
   outcome = caller.make(call)
   came_back = outcome.returns_item(number)
   is_mine = call.action == :withdraw(receipt)
@@ -313,9 +313,7 @@ fn honors_receipt(edit caller: Caller, call: Call, receipt: Receipt, number: Int
 
   prove if 0 <= at < stale { outcome.drops[at].item.number == number and came_back }
   prove stands_for(caller, receipt, number) by { cases call.action }
-  prove if came_back { was_waiting } by { cases call.action }
-  prove if caller.queue.is_waiting(receipt) { was_waiting } by { cases call.action }
-  prove if caller.queue.is_waiting(receipt) { not came_back } by { cases call.action }
+  prove if came_back { was_waiting }
   spec after = caller.queue.receipts()
   prove if was_waiting and not came_back {
     after.get(at - stale) == receipt or after.get(at - stale - 1) == receipt

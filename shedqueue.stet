@@ -251,7 +251,6 @@ pub fn ShedQueue.expire(edit self, now: MonotonicTime) -> List<Drop<T>> {
     // The items that have left the front are the drops so far, each with its true reason.
     invariant identical(@waiting.entries(), (old self).entries()[drops.size..])
     invariant @waiting.receipts == (old self).receipts()[drops.size..]
-    invariant @waiting.remembers_receipts_of(old @waiting)
     invariant every i, drop in drops { (old self).is_stale_drop(drop, i, now) }
 
     reason: Reason = if @time - arrived >= @settings.timeout { :expired } else { :shed }
@@ -297,8 +296,6 @@ fn drop_all<T: Owned + Any>(edit waiting: Line<T>) -> List<Drop<T>> {
   var drops = List<Drop<T>>()
   while not waiting.is_empty() {
     invariant identical(waiting.entries(), (old waiting).entries()[drops.size..])
-    invariant are_drained(drops, (old waiting).entries()[..drops.size])
-    invariant waiting.remembers_receipts_of(old waiting)
 
     drops.push(drop_oldest(edit waiting, :drained))
   }
