@@ -248,6 +248,8 @@ pub fn ShedQueue.expire(edit self, now: MonotonicTime) -> List<Drop<T>> {
   var drops = List<Drop<T>>()
   timeout = if @detector.is_overloaded { @settings.overload_timeout } else { @settings.timeout }
   while @waiting.first_arrival() is some(arrived) and @time - arrived >= timeout {
+    decreases @waiting.size()  // A user's `must terminate` needs this.
+
     // The items that have left the front are the drops so far, each with its true reason.
     invariant identical(@waiting.entries(), (old self).entries()[drops.size..])
     invariant @waiting.receipts == (old self).receipts()[drops.size..]
@@ -295,6 +297,7 @@ fn drop_all<T: Owned + Any>(edit waiting: Line<T>) -> List<Drop<T>> {
 
   var drops = List<Drop<T>>()
   while not waiting.is_empty() {
+    decreases waiting.size()  // A user's `must terminate` needs this.
     invariant identical(waiting.entries(), (old waiting).entries()[drops.size..])
 
     drops.push(drop_oldest(edit waiting, :drained))
