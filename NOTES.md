@@ -21,8 +21,8 @@ None.
 ## Other rules
 - A time that runs backwards counts as the latest one, however far back it is. README.md has to warn
   that nothing then expires, and overload can't start, until the clock catches up.
-- The backlog has cleared when the queue is empty, whether by delivery, dropping or withdrawal. So if
-  items arrive `overload_timeout` or more apart, shedding ends overload each time.
+- The backlog has cleared when the queue is empty, whether by delivery, dropping or withdrawal. So
+  if items arrive `overload_timeout` or more apart, shedding ends overload each time.
 - Every sliding interval counts, with both its ends, so it doesn't matter when the queue was made.
 - An overdue item is waiting until a call notices it. Its wait counts toward overload until then, so
   an extra call can prevent an overload, and its receipt still says that it's waiting.

@@ -39,10 +39,40 @@ simulated server through a burst and an overload, and tests/tasks.tests shares a
 |-|-|
 | `new(settings)` | Makes an empty queue, or fails with a `SettingsError` that names the bad setting. |
 | `push(item, now)` | Adds an item, and returns the drops. |
+| `push_with_receipt(item, now)` | Does the same, and also returns a `Receipt`, or none if the item was refused. |
+| `withdraw(receipt, now)` | Takes that item back out, if it's still waiting, and returns the drops. |
 | `pop(now)` | Returns the next item, if there is one, and the drops. |
 | `expire(now)` | Only returns the drops. Expiry is noticed only during calls, so call this from a timer if the others may stop. |
 | `drain()`, `close()` | Hand back all that's waiting. `close` also uses the queue up. A queue that just goes out of scope hands back nothing. |
-| `size()`, `oldest_wait()`, `is_overloaded()` | Describe the queue as the last call left it. |
+| `size()`, `oldest_wait()`, `is_overloaded()`, `is_waiting(receipt)` | Describe the queue as the last call left it. |
+
+## When a client hangs up
+Ask for a receipt when you push its request, and withdraw the request with that. With the empty
+queue and the `reject` from above:
+
+```stet
+(receipt, refusals) = queue.push_with_receipt("/slow", Clock.monotonic())
+reject(refusals)
+
+// Later, the client hangs up.
+if receipt is some(held) {
+  for drop in queue.withdraw(held, Clock.monotonic()) {
+    // The other drops have waited too long, and still need their answers.
+    if drop.reason is :withdrawn { Console.print("{drop.item} hung up") } else { reject([drop]) }
+  }
+}
+```
+
+That prints `/slow hung up`, and its place is free at once.
+
+- `withdraw` first drops what has waited too long, as `push` and `pop` do, so your item may come
+  back as `expired` or `shed`. If it had already left, that first step is all that happens.
+- A receipt stands for one push, however old it is, and even after a `drain`. You can copy it, store
+  it and hand it to another task. Items with and without receipts can share a queue.
+- **Use a receipt only with the queue that gave it.** Another queue can't always tell it from its
+  own, and that includes one that you made to replace a closed queue. It may say that the item is
+  waiting, and withdraw one of its own, even one that was pushed without a receipt. It hands that
+  item back as `withdrawn`, so it doesn't crash or lose anything.
 
 ## How it behaves
 - **Overload** starts once the oldest item's wait has stayed above `target` for a whole `interval`.
@@ -56,7 +86,8 @@ simulated server through a burst and an overload, and tests/tasks.tests shares a
   If that clock is set back, or one time is far in the future, **nothing expires and overload can't
   start until the clock catches up**. `drain` doesn't undo that, so close the queue and make a new
   one. `Clock.monotonic()` is safe from this.
-- **Drops** are returned by the call that makes them, oldest first, each with its item and a reason:
+- **Drops** are returned by the call that makes them, oldest first, except that a withdrawn item
+  comes last. Each has its item and a reason:
 
 | Reason | The item |
 |-|-|
@@ -65,17 +96,24 @@ simulated server through a burst and an overload, and tests/tasks.tests shares a
 | `refused` | arrived at a full queue that wasn't overloaded, and was never accepted |
 | `displaced` | was the oldest in a full, overloaded queue when another arrived |
 | `drained` | was still waiting at `drain` or `close` |
+| `withdrawn` | was still waiting, and hadn't waited too long, when `withdraw` was given its receipt |
 
 ## What's proved
-These hold for any valid settings and any series of calls. Waits are measured by the latest time
-that the queue has been given, so they don't grow while your clock is behind that.
+These hold for any valid settings and any series of calls, including withdrawals with any receipts.
+Waits are measured by the latest time that the queue has been given, so they don't grow while your
+clock is behind that.
 
 - An item is never delivered once it has waited for `timeout`, or under overload for
   `overload_timeout`. That includes the call that detects the overload.
 - Every item that's pushed is still waiting, or has come back exactly once: delivered, or dropped
   for the reason that the table gives. Nothing is dropped otherwise.
-- Accepted items leave in arrival order, whether they're delivered or dropped. The one exception is
-  that under overload, `pop` delivers the newest. It delivers whenever an unexpired item is waiting.
+- Accepted items leave in arrival order, whether they're delivered or dropped. The exceptions are a
+  withdrawn item, and that under overload `pop` delivers the newest. It delivers whenever an
+  unexpired item is waiting.
+- `push_with_receipt` gives a receipt unless it refuses the item. `is_waiting` is then true until
+  the item comes back, and never again.
+- If a receipt's item is waiting, `withdraw` hands it back: as `withdrawn`, unless it has waited too
+  long. A receipt never withdraws another item from the queue that gave it, even after a drain.
 - Overload doesn't start in the interval after a moment when the oldest wait was within the target.
   It has started by the first call after the wait has stayed above the target for an interval, and
   it ends exactly when the queue empties.
@@ -94,23 +132,26 @@ series of calls, by a caller's own record of when it pushed each item.
   your own clock says that it has waited for longer than `timeout`.
 - The proofs are checked for two types of item: integers, and a record of a number and a time. The
   queue never looks inside an item.
-- They rely on the claims of Stet's `Deque` and `List`, and on memory not running out.
+- They rely on the claims of Stet's `List`, and on memory not running out.
 - They end when a call returns. Answering its drops is up to you, and so is calling `close`. For
   example, `queue.pop(now).0` loses that call's drops, with no warning. To have the compiler refuse
   that, declare your items as `must finish`.
 - They say nothing of time or memory.
 
 ## What's only tested
-- **Amortised constant time.** An item enters a deque once and leaves it once, though one call may
+- **Amortised constant time.** An item enters a linked list once and leaves it once, though one call may
   drop many. tests/cost.tests repeats each call on a backlog of two million: with and without
-  overload, with the queue full, and while items expire or are shed a few at a time. Work that's
+  overload, with the queue full, and while items expire or are shed a few at a time. It also
+  withdraws such a backlog in a shuffled order, and then repeats the other calls. Work that's
   proportional to the backlog fails those tests, but work that grows slowly, such as by its
-  logarithm, wouldn't. bench/main.stet took 17 to 18 ns a call on one machine, with backlogs from
+  logarithm, wouldn't. bench/main.stet took 13 to 18 ns a call on one machine, with backlogs from
   ten items to ten million.
+- **Memory** stays in proportion to the most items that have waited at once. Ten million pushes and
+  withdrawals run within 1 MiB, and a huge capacity reserves nothing. After 2^63 pushes, which would
+  take centuries, the queue stops reusing memory so that its receipts stay unique.
 - Items that are optional or can't be copied, and use from several tasks.
 - The wording of each `SettingsError`.
 - Agreement with a slow model that takes the minimum over every recorded wait.
-- That the compiler refuses to copy a queue, to change its fields, to ignore a call's whole result,
-  or to lose a `must finish` item (test/misuse.sh).
-
-Nothing checks how much memory is used, beyond a test that a huge capacity reserves none.
+- That the compiler refuses to copy a queue, to change its fields, to make up a receipt, to ignore a
+  call's whole result, or to lose a `must finish` item (test/misuse.sh).
+- That a program with `must not panic` and `must terminate` can use it (test/user.sh).

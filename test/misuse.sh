@@ -50,7 +50,8 @@ refused unmet-trait Int 'var twin = copy queue' '_ = twin.pop(now)' '_ = queue.p
 refused use-after-move Int '_ = queue.close()' '_ = queue.pop(now)'
 
 # A call's whole result can't be ignored by accident.
-for call in 'push(1, now)' 'push_with_receipt(1, now)' 'pop(now)' 'expire(now)' 'drain()' 'close()'; do
+for call in 'push(1, now)' 'push_with_receipt(1, now)' 'pop(now)' 'expire(now)' 'drain()' \
+  'close()'; do
   refused unused-value Int '_ = queue.push(0, now)' "queue.$call" 'Console.print("done")'
 done
 
