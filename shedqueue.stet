@@ -44,7 +44,8 @@ pub type Reason =
   | shed
   // It arrived at a full queue that wasn't overloaded, and was never accepted.
   | refused
-  // It was the oldest item in a full, overloaded queue, and gave its place to a new one.
+  // It was the oldest item when there were too many: a new one arrived at a full, overloaded queue,
+  // or the capacity was lowered.
   | displaced
   // It was still waiting when the queue was drained or closed.
   | drained
@@ -231,8 +232,27 @@ pub fn ShedQueue.withdraw(edit self, receipt: Receipt, now: MonotonicTime) -> Li
   drops
 }
 
-// Hands back the items that have waited too long, oldest first. Pushes, pops and withdrawals all
-// begin with this, so call it from a timer only if drops have to be noticed between those.
+// Changes the capacity, and returns the items that were dropped, oldest first. If more are left
+// than fit once the expired ones have gone, it displaces the oldest. A failure changes nothing.
+pub fn ShedQueue.set_capacity(edit self, capacity: Int, now: MonotonicTime) -> List<Drop<T>>
+    fails SettingsError {
+  if capacity < 1 { fail :no_capacity }
+
+  // The oldest go even without overload, so that items still leave in arrival order.
+  var drops = @expire(now)
+  while @waiting.size() > capacity {
+    decreases @waiting.size()  // A user's `must terminate` needs this.
+
+    drops.push(drop_oldest(edit @waiting, :displaced))
+  }
+
+  @settings.capacity = capacity
+  @detector.observe(@waiting.first_arrival(), @time, @settings.target)
+  drops
+}
+
+// Hands back the items that have waited too long, oldest first. Every other call that takes a time
+// begins with this, so call it from a timer only if drops have to be noticed between those.
 pub fn ShedQueue.expire(edit self, now: MonotonicTime) -> List<Drop<T>> {
   claim @time == max(old @time, now) and @settings == old @settings
   claim (old self).are_stale_drops(result, now)

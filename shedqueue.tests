@@ -303,6 +303,20 @@ test "such an item can be withdrawn, and its receipt can be copied" {
   expect answer_all(queue.close()) == []
 }
 
+// Returns none if the change fails.
+fn resize(edit queue: ShedQueue<Request>, capacity: Int) -> List<Drop<Int>>? {
+  drops = queue.set_capacity(capacity, at(0ms)) catch _ { return none }
+  answer_all(drops)
+}
+
+test "such an item outlasts a change of capacity that fails, and comes back if it doesn't fit" {
+  var queue = ShedQueue<Request>.new(usual)
+  for id in [1, 2] { expect answer_all(queue.push(Request { id }, at(0ms))) == [] }
+  expect resize(edit queue, 0) is none
+  expect resize(edit queue, 1) == [drop(1, :displaced)]
+  expect answer_all(queue.close()) == [drop(2, :drained)]
+}
+
 // If a call's work grew with the backlog, this would take some 10^11 steps and run out of time.
 test "calls stay cheap with a backlog of half a million, in both orders" {
   backlog = 500_000
