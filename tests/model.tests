@@ -80,13 +80,24 @@ fn Model.withdraw(edit self, id: Int) {
   @observe()
 }
 
+fn Model.set_capacity(edit self, capacity: Int) {
+  @expire()
+  @limits.capacity = capacity
+  staying = @waiters.last_items(capacity).map(waiter => waiter.id)
+  for waiter in copy @waiters {
+    if not staying.has(waiter.id) { @drop(waiter.id, :displaced) }
+  }
+
+  @observe()
+}
+
 fn Model.drain(edit self) {
   for waiter in copy @waiters { @drop(waiter.id, :drained) }
   @observe()
 }
 
 // A withdrawal says how many receipts to count back from the latest, and stops at the first.
-type Call = push | push_with_receipt | pop | withdraw(Int) | expire | drain
+type Call = push | push_with_receipt | pop | withdraw(Int) | set_capacity(Int) | expire | drain
 
 // The clock moves by `step`, which may be backwards, and then the call is made.
 data Step { step: Int, call: Call }
@@ -105,10 +116,9 @@ fn compare(limits: Limits, steps: [Step]) -> Set<Reason> {
 
   for id, Step { step, call } in steps {
     if call is :withdraw(_) and receipts.is_empty() { continue }
-    if call is not :drain {
-      clock = max(clock + step, 0)
-      model.pass_time(clock)
-    }
+    if call is not :drain { clock = max(clock + step, 0) }
+    is_bad = call is :set_capacity(capacity) and capacity < 1
+    if call is not :drain and not is_bad { model.pass_time(clock) }
 
     now = MonotonicTime.distant_past() + clock * 1us
     drops = match call {
@@ -133,6 +143,14 @@ fn compare(limits: Limits, steps: [Step]) -> Set<Reason> {
         expect item == model.pop()
         dropped
       }
+      :set_capacity(capacity) if is_bad => {
+        expect queue.set_capacity(capacity, now) fails :no_capacity
+        []
+      }
+      :set_capacity(capacity) => {
+        model.set_capacity(capacity)
+        queue.set_capacity(capacity, now)
+      }
       :expire => {
         model.expire()
         queue.expire(now)
@@ -146,6 +164,7 @@ fn compare(limits: Limits, steps: [Step]) -> Set<Reason> {
     expect drops == replace(edit model.drops, [])
     expect queue.size() == model.waiters.size and queue.is_overloaded() == model.is_overloaded
     expect queue.oldest_wait() == model.oldest_wait() * 1us
+    expect queue.settings.capacity == model.limits.capacity
     for (owner, receipt) in receipts { expect queue.is_waiting(receipt) == model.is_waiting(owner) }
     reasons.extend(drops.map(drop => drop.reason))
   }
@@ -155,7 +174,7 @@ fn compare(limits: Limits, steps: [Step]) -> Set<Reason> {
 }
 
 // A run whose load changes every 50 steps, between idle and twice what's served.
-fn compare_long_run(seed: u64, has_receipts: Bool) -> Set<Reason> {
+fn compare_long_run(seed: u64, has_receipts: Bool, is_resized: Bool = false) -> Set<Reason> {
   var rng = random.new(seed), steps = List<Step>()
   timeout = 1 + rng.below(30)
   limits = Limits {
@@ -181,6 +200,10 @@ fn compare_long_run(seed: u64, has_receipts: Bool) -> Set<Reason> {
         steps.push(Step { step, call: :withdraw(rng.below(2 * limits.capacity)) })
       }
 
+      if is_resized and rng.below(8) == 0 {
+        steps.push(Step { step, call: :set_capacity(rng.below(12) - 1) })
+      }
+
       wants_receipt = has_receipts and call is :push and rng.below(4) != 0
       steps.push(Step { step, call: if wants_receipt { :push_with_receipt } else { call } })
     }
@@ -190,7 +213,7 @@ fn compare_long_run(seed: u64, has_receipts: Bool) -> Set<Reason> {
 }
 
 test "the queue agrees with the model over long runs" (seed: u64) {
-  _ = compare_long_run(seed, has_receipts: each(false, true))
+  _ = compare_long_run(seed, has_receipts: each(false, true), is_resized: each(false, true))
 }
 
 test "those runs reach every reason for a drop" {
@@ -218,4 +241,10 @@ test "the queue agrees with the model on every run of five calls" {
 test "and on every run of five with withdrawals" {
   limits = Limits { capacity: 3, target: each(0, 1), interval: 1, timeout: 4, overload_timeout: 3 }
   compare_every_run(limits, [:push_with_receipt, :pop, :withdraw(0), :withdraw(1)], [0, 1, 2])
+}
+
+test "and on every run of five with changes of capacity" {
+  limits = Limits { capacity: 2, target: each(0, 1), interval: 1, timeout: 4, overload_timeout: 3 }
+  calls: List<Call> = [:push_with_receipt, :pop, :set_capacity(each(0, 1)), :set_capacity(3)]
+  compare_every_run(limits, calls, [0, 1, 2])
 }
