@@ -51,7 +51,7 @@ refused use-after-move Int '_ = queue.close()' '_ = queue.pop(now)'
 
 # A call's whole result can't be ignored by accident.
 for call in 'push(1, now)' 'push_with_receipt(1, now)' 'pop(now)' 'expire(now)' 'drain()' \
-  'close()'; do
+  'set_capacity(1, now)' 'close()'; do
   refused unused-value Int '_ = queue.push(0, now)' "queue.$call" 'Console.print("done")'
 done
 
@@ -71,6 +71,7 @@ refused not-finished Request 'Console.print("{queue.size()}")'
 # Nobody else can change the queue's books.
 refused private-field Int 'queue.time = now'
 refused private-field Int 'queue.settings.timeout = 1h'
+refused private-field Int 'queue.settings.capacity = 0'
 refused private-field Int 'queue.waiting.shrink()'
 
 # A receipt can't be made up, or altered to stand for another push.

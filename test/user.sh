@@ -29,6 +29,7 @@ fn main() {
   _ = queue.push("a", now)
   (given, _) = queue.push_with_receipt("b", now)
   if given is some(receipt) and queue.is_waiting(receipt) { _ = queue.withdraw(receipt, now) }
+  _ = queue.set_capacity(1, now)
   _ = queue.pop(now)
   _ = queue.drain()
   _ = queue.close()

@@ -20,7 +20,7 @@ table State           | target: Duration | interval: Duration | timeout: Duratio
   overloaded_expiring | 0s               | 1us                | span              | :expired
 }
 
-type Call = push | pop | expire
+type Call = push | pop | expire | shrink_by_one
 
 fn at(micros: Int) -> MonotonicTime { MonotonicTime.distant_past() + micros * 1us }
 
@@ -71,6 +71,12 @@ fn repeat(call: Call, state: State, capacity: Int, pace: Int) {
         size -= 1
       }
       :expire => expect queue.expire(at(clock)) == drops
+      :shrink_by_one => {
+        drops.push(Drop { item: oldest, reason: :displaced })
+        oldest += 1
+        size -= 1
+        expect queue.set_capacity(size, at(clock)) == drops
+      }
     }
 
     expect queue.size() == size and queue.is_overloaded() == is_overloaded
@@ -177,4 +183,28 @@ fn replace_up_to(last: Int) {
 test "nothing piles up while ten million items are withdrawn" {
   last = each(10_000, 10_000_000)
   tasks.isolated(limits: tasks.Limits { memory: 1 << 20 }, () => replace_up_to(last))
+}
+
+test "a million changes of capacity are cheap, with a million items waiting" {
+  million = 1_000_000
+  var queue = empty_queue(2)
+  expect queue.set_capacity(million, at(0)) == []
+  for item in 1..=million { _ = accept(edit queue, item) }
+  for _ in 0..million / 2 {
+    for capacity in [million * million, million] {
+      expect queue.set_capacity(capacity, at(0)) == []
+    }
+  }
+
+  expect queue.push_with_receipt(0, at(0)) == (none, [Drop { item: 0, reason: :refused }])
+  expect queue.pop(at(0)) == (1, [])
+}
+
+test "a change to a huge capacity reserves no memory" {
+  capacity = each(1_000_000, 1_000_000_000_000, Int.max_value())
+  tasks.isolated(limits: tasks.Limits { memory: 1 << 20 }, () => {
+    var queue = empty_queue(2)
+    expect queue.set_capacity(capacity, at(0)) == []
+    for item in 1..=3 { _ = accept(edit queue, item) }
+  })
 }

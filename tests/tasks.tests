@@ -13,7 +13,7 @@ const settings = Settings {
 // Records each item that comes back, whichever way it does.
 type Desk { queue: ShedQueue<Int>, returned: List<Int> = [] }
 
-shared port Inbox = Desk { submit, submit_with_receipt, withdraw, serve, finish }
+shared port Inbox = Desk { submit, submit_with_receipt, withdraw, resize, serve, finish }
 
 fn Desk.record(edit self, drops: [Drop<Int>]) { @returned.extend(drops.map(drop => drop.item)) }
 
@@ -30,6 +30,13 @@ fn Desk.withdraw(edit self, receipt: Receipt, now: MonotonicTime) -> List<Int> {
   drops = @queue.withdraw(receipt, now)
   @record(drops)
   drops.filter(drop => drop.reason is :withdrawn).map(drop => drop.item)
+}
+
+// Returns how many items are left waiting, or none if the change fails.
+fn Desk.resize(edit self, capacity: Int, now: MonotonicTime) -> Int? {
+  drops = @queue.set_capacity(capacity, now) catch _ { return none }
+  @record(drops)
+  @queue.size()
 }
 
 fn Desk.serve(edit self, now: MonotonicTime) {
@@ -88,5 +95,27 @@ test "hang-ups race with delivery and with each other, and every item comes back
 
     expect Inbox.finish() == List.filled_by(80, id => id)
     expect Set.of(withdrawals.join([])) == Set.of([false, true])
+  })
+}
+
+test "changes of capacity race with hang-ups and delivery, and every item comes back exactly once" {
+  simulate(() => with Inbox = Desk { queue: ShedQueue.new(settings) } {
+    _ = tasks.all(
+      () => tasks.map_index(4, client => {
+        for n in 0..20 { _ = submit_and_hang_up(client * 20 + n) }
+      }),
+      () => tasks.map_index(2, _ => {
+        for _ in 0..15 { Inbox.serve(stale_time(3ms)) }
+      }),
+      () => tasks.map_index(2, manager => {
+        for n in 0..15 {
+          capacity = 1 + (manager + n) % 4
+          expect Inbox.resize(capacity, stale_time(2ms)) is some(size) and size <= capacity
+          expect Inbox.resize(0, Clock.monotonic()) is none
+        }
+      }),
+    )
+
+    expect Inbox.finish() == List.filled_by(80, id => id)
   })
 }
