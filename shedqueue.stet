@@ -236,12 +236,34 @@ pub fn ShedQueue.withdraw(edit self, receipt: Receipt, now: MonotonicTime) -> Li
 // than fit once the expired ones have gone, it displaces the oldest. A failure changes nothing.
 pub fn ShedQueue.set_capacity(edit self, capacity: Int, now: MonotonicTime) -> List<Drop<T>>
     fails SettingsError {
+  spec stale = (old self).stale_count(now)
+  spec dropped = max(stale, (old self).entries().size - capacity)
+
+  claim if capacity < 1 { fails :no_capacity and identical(self, old self) } else { succeeds }
+  claim if succeeds {
+    @time == max(old @time, now)
+      and @settings == Settings { ..old @settings, capacity }
+      and result.size == dropped
+      and (old self).are_stale_drops(result[..stale], now)
+      and are_dropped_as(:displaced, result[stale..], (old self).entries()[stale..dropped])
+      and identical(@entries(), (old self).entries()[dropped..])
+      and @receipts() == (old self).receipts()[dropped..]
+      and @is_overloaded() == ((old self).is_overloaded_at(now) and stale < (old self).size())
+  }
+
   if capacity < 1 { fail :no_capacity }
 
   // The oldest go even without overload, so that items still leave in arrival order.
   var drops = @expire(now)
   while @waiting.size() > capacity {
     decreases @waiting.size()  // A user's `must terminate` needs this.
+
+    // The items that have left the front are the drops so far: the stale ones, and then the excess.
+    invariant stale <= drops.size <= dropped
+    invariant identical(@waiting.entries(), (old self).entries()[drops.size..])
+    invariant @waiting.receipts == (old self).receipts()[drops.size..]
+    invariant (old self).are_stale_drops(drops[..stale], now)
+    invariant are_dropped_as(:displaced, drops[stale..], (old self).entries()[stale..drops.size])
 
     drops.push(drop_oldest(edit @waiting, :displaced))
   }
@@ -285,7 +307,7 @@ pub fn ShedQueue.expire(edit self, now: MonotonicTime) -> List<Drop<T>> {
 
 // Hands back every item, oldest first, as for a shutdown. The queue can still be used.
 pub fn ShedQueue.drain(edit self) -> List<Drop<T>> {
-  claim are_drained(result, (old self).entries())
+  claim are_dropped_as(:drained, result, (old self).entries())
   claim @entries().is_empty() and @time == old @time and @settings == old @settings
 
   @detector = Detector.new()
@@ -296,7 +318,7 @@ pub fn ShedQueue.drain(edit self) -> List<Drop<T>> {
 
 // Drains the queue and uses it up. A queue of `must finish` items has to end this way.
 pub fn ShedQueue.close(take self) -> List<Drop<T>> {
-  claim are_drained(result, (old self).entries())
+  claim are_dropped_as(:drained, result, (old self).entries())
 
   drops = drop_all(edit @waiting)
   ShedQueue { waiting, .. } = take self
@@ -312,7 +334,7 @@ fn drop_oldest<T: Owned + Any>(edit waiting: Line<T>, reason: Reason) -> Drop<T>
 }
 
 fn drop_all<T: Owned + Any>(edit waiting: Line<T>) -> List<Drop<T>> {
-  claim are_drained(result, (old waiting).entries())
+  claim are_dropped_as(:drained, result, (old waiting).entries())
   claim waiting.is_empty() and waiting.remembers_receipts_of(old waiting)
 
   var drops = List<Drop<T>>()
@@ -416,9 +438,13 @@ spec fn ShedQueue.is_stale_drop(self, drop: Drop<T>, index: Int, now: MonotonicT
   }
 }
 
-spec fn are_drained<T: Owned + Any>(drops: [Drop<T>], entries: [Entry<T>]) -> Bool {
+spec fn are_dropped_as<T: Owned + Any>(
+  reason: Reason,
+  drops: [Drop<T>],
+  entries: [Entry<T>],
+) -> Bool {
   drops.size == entries.size and every i, drop in drops {
-    identical(drop.item, entries[i].item) and drop.reason == :drained
+    identical(drop.item, entries[i].item) and drop.reason == reason
   }
 }
 
