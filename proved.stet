@@ -6,11 +6,29 @@ import ./shedqueue { Drop, Entry, Receipt, Settings, ShedQueue }
 // doesn't depend on the queue's books.
 pub data Item { number: Int, pushed: MonotonicTime }
 
-// A withdrawal may bring any receipt at all, even one from another queue.
-pub type Action = push | push_with_receipt | pop | withdraw(Receipt) | expire | drain
+// A withdrawal may bring any receipt at all, even one from another queue. A new capacity may be any
+// number, even one that fails.
+pub type Action =
+  | push
+  | push_with_receipt
+  | pop
+  | withdraw(Receipt)
+  | set_capacity(Int)
+  | expire
+  | drain
+
 pub data Call { action: Action, now: MonotonicTime }
 
 fn Call.is_push(self) -> Bool { @action is :push | :push_with_receipt }
+
+// Whether the queue notes the call's time.
+fn Call.is_timed(self) -> Bool {
+  match @action {
+    :drain => false
+    :set_capacity(capacity) => capacity >= 1
+    else => true
+  }
+}
 
 // What one call gave back.
 data Outcome { delivered: Item?, drops: List<Drop<Item>>, receipt: Receipt? = none }
@@ -33,7 +51,7 @@ pub unique type Caller {
 pub fn Caller.new(settings: Settings) -> Caller { Caller { queue: ShedQueue.new(settings) } }
 
 fn Caller.make(edit self, call: Call) -> Outcome {
-  if call.action is not :drain { @clock = max(@clock, call.now) }
+  if call.is_timed() { @clock = max(@clock, call.now) }
   match call.action {
     :push => {
       item = Item { number: @pushes, pushed: @clock }
@@ -51,6 +69,10 @@ fn Caller.make(edit self, call: Call) -> Outcome {
       Outcome { delivered, drops }
     }
     :withdraw(receipt) => Outcome { delivered: none, drops: @queue.withdraw(receipt, call.now) }
+    :set_capacity(capacity) => {
+      drops = @queue.set_capacity(capacity, call.now) catch _ { [] }
+      Outcome { delivered: none, drops }
+    }
     :expire => Outcome { delivered: none, drops: @queue.expire(call.now) }
     :drain => Outcome { delivered: none, drops: @queue.drain() }
   }
@@ -68,7 +90,7 @@ pub fn nothing_is_delivered_late(edit caller: Caller, calls: [Call]) -> Bool {
     item = outcome.delivered else continue
     waited = caller.clock - item.pushed
     if waited >= settings.timeout { return false }
-    if was_overloaded or shows_overload(caller, outcome) {
+    if was_overloaded or shows_overload(caller, call, outcome) {
       if waited >= settings.overload_timeout { return false }
     }
   }
@@ -77,8 +99,11 @@ pub fn nothing_is_delivered_late(edit caller: Caller, calls: [Call]) -> Bool {
 }
 
 // Whether a call left the queue overloaded, or dropped an item as only an overloaded queue may.
-fn shows_overload(caller: Caller, outcome: Outcome) -> Bool {
-  caller.queue.is_overloaded() or outcome.drops.any(drop => drop.reason is :shed | :displaced)
+fn shows_overload(caller: Caller, call: Call, outcome: Outcome) -> Bool {
+  caller.queue.is_overloaded()
+    or outcome.drops.any(drop => drop.reason is :shed)
+    or (call.action is not :set_capacity(_)
+      and outcome.drops.any(drop => drop.reason is :displaced))
 }
 
 // No item leaves ahead of one that was accepted before it, whether it's delivered or dropped. The
@@ -118,24 +143,26 @@ pub fn overload_serves_the_newest(edit caller: Caller, now: MonotonicTime) -> Bo
   claim result
 
   was_overloaded = caller.queue.is_overloaded()
-  outcome = caller.make(Call { action: :pop, now })
+  pop = Call { action: :pop, now }
+  outcome = caller.make(pop)
   item = outcome.delivered else return true
-  if not (was_overloaded or shows_overload(caller, outcome)) { return true }
+  if not (was_overloaded or shows_overload(caller, pop, outcome)) { return true }
   left = caller.make(Call { action: :drain, now }).drops
   left.all(drop => drop.item.number < item.number)
 }
 
 // `size` is always the number of items that have been pushed and haven't come back. It never passes
-// the capacity, and `pop` only comes back with no item if none is left.
+// the latest capacity, and `pop` only comes back with no item if none is left.
 pub fn size_counts_what_is_owed(edit caller: Caller, calls: [Call]) -> Bool {
   claim result
 
-  capacity = caller.queue.settings.capacity
+  var capacity = caller.queue.settings.capacity
   var owed: Int = caller.queue.size()
   for call in calls {
     invariant owed == caller.queue.entries().size and caller.queue.settings.capacity == capacity
 
     outcome = caller.make(call)
+    if call.action is :set_capacity(changed) and changed >= 1 { capacity = changed }
     if call.is_push() { owed += 1 }
     if outcome.delivered is not none { owed -= 1 }
     owed -= outcome.drops.size
@@ -153,7 +180,8 @@ pub fn nothing_is_dropped_without_cause(edit caller: Caller, calls: [Call]) -> B
   settings = caller.queue.settings
   for call in calls {
     outcome = caller.make(call)
-    was_pushed_when_full = call.is_push() and caller.queue.size() == settings.capacity
+    was_pushed_when_full = call.is_push() and caller.queue.size() == caller.queue.settings.capacity
+    was_cut_to_fit = call.action == :set_capacity(caller.queue.size())
     for Drop { item, reason } in outcome.drops {
       waited = caller.clock - item.pushed
       is_newcomer = item.number == caller.pushes - 1
@@ -161,7 +189,10 @@ pub fn nothing_is_dropped_without_cause(edit caller: Caller, calls: [Call]) -> B
         :expired => waited >= settings.timeout
         :shed => settings.overload_timeout <= waited < settings.timeout
         :refused => was_pushed_when_full and is_newcomer and not caller.queue.is_overloaded()
-        :displaced => was_pushed_when_full and not is_newcomer and caller.queue.is_overloaded()
+        :displaced => {
+          was_cut_to_fit
+            or (was_pushed_when_full and not is_newcomer and caller.queue.is_overloaded())
+        }
         :drained => call.action is :drain
         :withdrawn => call.action is :withdraw(_) and waited < settings.timeout
       }
@@ -205,6 +236,8 @@ fn count_change(edit caller: Caller, call: Call, item: Item) -> Int {
     push_counts(queue, caller.queue, newcomer, call.now, outcome.drops, item)
   } else if call.action is :drain {
     same_counts(outcome.drops, before, item)
+  } else if call.action is :set_capacity(_) {
+    front_counts(outcome.drops, before, item)
   } else {
     stale_counts(queue, call.now, outcome.drops, item)
   }
@@ -256,6 +289,14 @@ proof fn stale_counts(queue: ShedQueue<Item>, now: MonotonicTime, drops: [Drop<I
   same_counts(drops[..stale], queue.entries()[..stale], item)
 }
 
+proof fn front_counts(drops: [Drop<Item>], entries: [Entry<Item>], item: Item) {
+  require drops.size <= entries.size, every i, drop in drops { drop.item == entries[i].item }
+  claim times_in(entries, item)
+    == times_dropped(drops, item) + times_in(entries[drops.size..], item)
+
+  same_counts(drops, entries[..drops.size], item)
+}
+
 proof fn count_without(entries: [Entry<Item>], at: Int, item: Item) {
   require 0 <= at < entries.size
   claim times_in(entries.without(at), item)
@@ -293,10 +334,20 @@ fn honors_receipt(edit caller: Caller, call: Call, receipt: Receipt, number: Int
   proved require stands_for(caller, receipt, number)
   claim result and stands_for(caller, receipt, number)
 
-  // The proof follows the item from its position `at`, which is -1 if it has already left.
+  // The proof follows the item from its position `at`, which is -1 if it has already left. The call
+  // begins by dropping the oldest `cut` items.
   spec before = caller.queue.entries()
   spec receipts = caller.queue.receipts()
-  spec stale = if call.action is :drain { before.size } else { caller.queue.stale_count(call.now) }
+  spec cut = match call.action {
+    :drain => before.size
+    :set_capacity(capacity) => if capacity < 1 {
+      0
+    } else {
+      max(caller.queue.stale_count(call.now), before.size - capacity)
+    }
+    else => caller.queue.stale_count(call.now)
+  }
+
   spec at = receipts.find(receipt) else -1
   was_waiting = caller.queue.is_waiting(receipt)
   prove was_waiting == (at >= 0)
@@ -306,17 +357,17 @@ fn honors_receipt(edit caller: Caller, call: Call, receipt: Receipt, number: Int
   outcome = caller.make(call)
   came_back = outcome.returns_item(number)
   is_mine = call.action == :withdraw(receipt)
-  prove stale <= outcome.drops.size
-      and every i in 0..stale { outcome.drops[i].item == before[i].item } by {
+  prove cut <= outcome.drops.size
+      and every i in 0..cut { outcome.drops[i].item == before[i].item } by {
     cases call.action
   }
 
-  prove if 0 <= at < stale { outcome.drops[at].item.number == number and came_back }
+  prove if 0 <= at < cut { outcome.drops[at].item.number == number and came_back }
   prove stands_for(caller, receipt, number) by { cases call.action }
   prove if came_back { was_waiting }
   spec after = caller.queue.receipts()
   prove if was_waiting and not came_back {
-    after.get(at - stale) == receipt or after.get(at - stale - 1) == receipt
+    after.get(at - cut) == receipt or after.get(at - cut - 1) == receipt
   } by {
     cases call.action
   }
@@ -347,7 +398,8 @@ spec fn stands_for(caller: Caller, receipt: Receipt, number: Int) -> Bool {
 }
 
 // If the oldest wait is within the target at the moment `calm`, which may be between two calls,
-// then overload doesn't start during the interval that follows, and nothing is shed or displaced.
+// then overload doesn't start during the interval that follows, and nothing is shed, or displaced
+// by a push.
 pub fn a_burst_is_not_overload(edit caller: Caller, calm: MonotonicTime, calls: [Call]) -> Bool {
   proved require not caller.queue.is_overloaded() and calm >= caller.clock
   proved require oldest_wait(caller, calm) <= caller.queue.settings.target
@@ -356,14 +408,14 @@ pub fn a_burst_is_not_overload(edit caller: Caller, calm: MonotonicTime, calls: 
 
   spec settings = caller.queue.settings
   for call in calls {
-    invariant caller.queue.settings == settings and not caller.queue.is_overloaded()
+    invariant has_timings_of(caller.queue.settings, settings) and not caller.queue.is_overloaded()
     invariant if caller.queue.backlog_start() is some(start) { calm - start <= settings.target }
 
     outcome = caller.make(call)
 
     // The calls have to begin at `calm` or later, though their times may then fall back before it.
-    if call.action is not :drain and caller.clock < calm { return true }
-    if shows_overload(caller, outcome) { return false }
+    if call.is_timed() and caller.clock < calm { return true }
+    if shows_overload(caller, call, outcome) { return false }
   }
 
   true
@@ -416,4 +468,8 @@ pub fn standing_overload_is_noticed(
 
 spec fn oldest_wait(caller: Caller, now: MonotonicTime) -> Duration {
   if caller.queue.entries().first() is some(oldest) { now - oldest.item.pushed } else { 0s }
+}
+
+spec fn has_timings_of(settings: Settings, other: Settings) -> Bool {
+  settings == Settings { ..other, capacity: settings.capacity }
 }
