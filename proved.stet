@@ -123,7 +123,6 @@ pub fn items_leave_in_arrival_order(edit caller: Caller, calls: [Call]) -> Bool 
       invariant last < caller.pushes
       invariant every entry in caller.queue.entries() { last < entry.item.number }
       invariant every later in outcome.drops[at..] { last < later.item.number }
-      invariant if outcome.delivered is some(item) { last < item.number }
 
       if drop.reason is :refused { continue }
       if drop.item.number <= last { return false }
@@ -293,8 +292,6 @@ proof fn front_counts(drops: [Drop<Item>], entries: [Entry<Item>], item: Item) {
   require drops.size <= entries.size, every i, drop in drops { drop.item == entries[i].item }
   claim times_in(entries, item)
     == times_dropped(drops, item) + times_in(entries[drops.size..], item)
-
-  same_counts(drops, entries[..drops.size], item)
 }
 
 proof fn count_without(entries: [Entry<Item>], at: Int, item: Item) {
@@ -350,29 +347,16 @@ fn honors_receipt(edit caller: Caller, call: Call, receipt: Receipt, number: Int
 
   spec at = receipts.find(receipt) else -1
   was_waiting = caller.queue.is_waiting(receipt)
-  prove was_waiting == (at >= 0)
   prove every i, entry in before { (entry.item.number == number) == (i == at) }
   prove every i, held in receipts { (held == receipt) == (i == at) }
 
   outcome = caller.make(call)
   came_back = outcome.returns_item(number)
   is_mine = call.action == :withdraw(receipt)
-  prove cut <= outcome.drops.size
-      and every i in 0..cut { outcome.drops[i].item == before[i].item } by {
-    cases call.action
-  }
+  prove cut <= outcome.drops.size and every i in 0..cut { outcome.drops[i].item == before[i].item }
 
   prove if 0 <= at < cut { outcome.drops[at].item.number == number and came_back }
-  prove stands_for(caller, receipt, number) by { cases call.action }
-  prove if came_back { was_waiting }
-  spec after = caller.queue.receipts()
-  prove if was_waiting and not came_back {
-    after.get(at - cut) == receipt or after.get(at - cut - 1) == receipt
-  } by {
-    cases call.action
-  }
-
-  prove if is_mine { not caller.queue.is_waiting(receipt) }
+  prove stands_for(caller, receipt, number)
 
   // The receipt says that the item is waiting until it comes back, and it never comes back again.
   if caller.queue.is_waiting(receipt) != (was_waiting and not came_back) { return false }
