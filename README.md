@@ -42,6 +42,7 @@ simulated server through a burst and an overload, and tests/tasks.tests shares a
 | `push_with_receipt(item, now)` | Does the same, and also returns a `Receipt`, or none if the item was refused. |
 | `withdraw(receipt, now)` | Takes that item back out, if it's still waiting, and returns the drops. |
 | `pop(now)` | Returns the next item, if there is one, and the drops. |
+| `set_capacity(capacity, now)` | Changes the capacity at once, and returns the drops. Fails with `no_capacity` if it's below 1. |
 | `expire(now)` | Only returns the drops. Expiry is noticed only during calls, so call this from a timer if the others may stop. |
 | `drain()`, `close()` | Hand back all that's waiting. `close` also uses the queue up. A queue that just goes out of scope hands back nothing. |
 | `size()`, `oldest_wait()`, `is_overloaded()`, `is_waiting(receipt)` | Describe the queue as the last call left it. |
@@ -74,6 +75,21 @@ That prints `/slow hung up`, and its place is free at once.
   waiting, and withdraw one of its own, even one that was pushed without a receipt. It hands that
   item back as `withdrawn`, so it doesn't crash or lose anything.
 
+## When the number of workers changes
+Change the capacity of the queue that you have. With `workers` as their new number:
+
+```stet
+reject(queue.set_capacity(2 * workers, Clock.monotonic()))
+```
+
+- It first drops what has waited too long, as `push` and `pop` do, even if the capacity is the same.
+- The items that stay keep their order, their waits and their receipts. The new capacity neither
+  starts nor ends overload, and `queue.settings` shows it. The other settings stay fixed.
+- **If more items are left than fit, the oldest come back as `displaced`,** with or without overload.
+  The queue is then exactly full. As when the oldest leave in any other way, the interval starts
+  again if that brings the oldest wait within `target`. Otherwise the interval goes on.
+- A capacity below 1, as with no workers here, fails and does nothing. Its time isn't noted.
+
 ## How it behaves
 - **Overload** starts once the oldest item's wait has stayed above `target` for a whole `interval`.
   An empty queue counts as a wait of zero. From then until the queue is empty, `pop` returns the
@@ -94,14 +110,14 @@ That prints `/slow hung up`, and its place is free at once.
 | `expired` | waited for `timeout` or longer |
 | `shed` | waited for `overload_timeout` or longer, but less than `timeout`, and the queue was overloaded |
 | `refused` | arrived at a full queue that wasn't overloaded, and was never accepted |
-| `displaced` | was the oldest in a full, overloaded queue when another arrived |
+| `displaced` | was the oldest in a full, overloaded queue when another arrived, or was among the oldest when `set_capacity` left too little room |
 | `drained` | was still waiting at `drain` or `close` |
 | `withdrawn` | was still waiting, and hadn't waited too long, when `withdraw` was given its receipt |
 
 ## What's proved
-These hold for any valid settings and any series of calls, including withdrawals with any receipts.
-Waits are measured by the latest time that the queue has been given, so they don't grow while your
-clock is behind that.
+These hold for any valid settings and any series of calls, including withdrawals with any receipts
+and changes to any capacity. Waits are measured by the latest time that the queue has been given, so
+they don't grow while your clock is behind that.
 
 - An item is never delivered once it has waited for `timeout`, or under overload for
   `overload_timeout`. That includes the call that detects the overload.
@@ -118,7 +134,10 @@ clock is behind that.
   It has started by the first call after the wait has stayed above the target for an interval, and
   it ends exactly when the queue empties.
 - `size()` is the number of items that were pushed and haven't come back, and never passes the
-  capacity. `oldest_wait()` is how long the oldest of them had waited at the last call.
+  latest capacity. `oldest_wait()` is how long the oldest of them had waited at the last call.
+- `set_capacity` never restarts an item's wait, and never makes a receipt stand for another item. It
+  displaces just as many fresh items as don't fit, and changes no other setting. It fails exactly if
+  the capacity is below 1, with `no_capacity`, and then leaves the queue exactly as it was.
 - `new` accepts any settings whose capacity is at least 1, whose target isn't negative, whose other
   durations are more than zero, and whose `overload_timeout` is at most `timeout`. It refuses all
   others, with the error for a setting that's really bad.
@@ -142,13 +161,14 @@ series of calls, by a caller's own record of when it pushed each item.
 - **Amortised constant time.** An item enters a linked list once and leaves it once, though one call may
   drop many. tests/cost.tests repeats each call on a backlog of two million: with and without
   overload, with the queue full, and while items expire or are shed a few at a time. It also
-  withdraws such a backlog in a shuffled order, and then repeats the other calls. Work that's
-  proportional to the backlog fails those tests, but work that grows slowly, such as by its
-  logarithm, wouldn't. bench/main.stet took 13 to 18 ns a call on one machine, with backlogs from
-  ten items to ten million.
+  withdraws such a backlog in a shuffled order, and then repeats the other calls, and it changes the
+  capacity a million times with a million items waiting. Work that's proportional to the backlog
+  fails those tests, but work that grows slowly, such as by its logarithm, wouldn't. bench/main.stet
+  took 13 to 18 ns a call on one machine, with backlogs from ten items to ten million.
 - **Memory** stays in proportion to the most items that have waited at once. Ten million pushes and
-  withdrawals run within 1 MiB, and a huge capacity reserves nothing. After 2^63 pushes, which would
-  take centuries, the queue stops reusing memory so that its receipts stay unique.
+  withdrawals run within 1 MiB, and a huge capacity reserves nothing, whether it's given to `new` or
+  to `set_capacity`. A lower one frees nothing. After 2^63 pushes, which would take centuries, the
+  queue stops reusing memory so that its receipts stay unique.
 - Items that are optional or can't be copied, and use from several tasks.
 - The wording of each `SettingsError`.
 - Agreement with a slow model that takes the minimum over every recorded wait.

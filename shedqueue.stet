@@ -13,7 +13,8 @@ import ./detector { Detector }
 import ./line { Line }
 
 pub data Settings {
-  // The most items that may wait at once. Memory is only taken as they arrive.
+  // The most items that may wait at once. Memory is only taken as they arrive. It's the one setting
+  // that can be changed later, by `set_capacity`.
   capacity: Int,
   // Overload starts once the oldest item's wait has stayed above `target` for a whole `interval`.
   target: Duration,
