@@ -256,11 +256,10 @@ pub fn ShedQueue.set_capacity(edit self, capacity: Int, now: MonotonicTime) -> L
 
   // The oldest go even without overload, so that items still leave in arrival order.
   var drops = @expire(now)
-  while @waiting.size() > capacity {
-    decreases @waiting.size()  // A user's `must terminate` needs this.
-
+  excess = max(@waiting.size() - capacity, 0)
+  for displaced in 0..excess {
     // The items that have left the front are the drops so far: the stale ones, and then the excess.
-    invariant stale <= drops.size <= dropped
+    invariant drops.size == stale + displaced
     invariant identical(@waiting.entries(), (old self).entries()[drops.size..])
     invariant @waiting.receipts == (old self).receipts()[drops.size..]
     invariant (old self).are_stale_drops(drops[..stale], now)
