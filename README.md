@@ -115,29 +115,30 @@ reject(queue.set_capacity(2 * workers, Clock.monotonic()))
 | `withdrawn` | was still waiting, and hadn't waited too long, when `withdraw` was given its receipt |
 
 ## What's proved
-These hold for any valid settings and any series of calls, including withdrawals with any receipts
-and changes to any capacity. Waits are measured by the latest time that the queue has been given, so
-they don't grow while your clock is behind that.
+These hold for any valid settings and any series of calls, including withdrawals and changes of
+capacity. An item is *fresh* until it has waited for `timeout`, or under overload for
+`overload_timeout`.
 
-- An item is never delivered once it has waited for `timeout`, or under overload for
-  `overload_timeout`. That includes the call that detects the overload.
+- Only fresh items are delivered, even by the call that detects an overload. `pop` delivers one
+  whenever one is waiting.
 - Every item that's pushed is still waiting, or has come back exactly once: delivered, or dropped
   for the reason that the table gives. Nothing is dropped otherwise.
 - Accepted items leave in arrival order, whether they're delivered or dropped. The exceptions are a
-  withdrawn item, and that under overload `pop` delivers the newest. It delivers whenever an
-  unexpired item is waiting.
+  withdrawn item, and that under overload `pop` delivers the newest.
 - `push_with_receipt` gives a receipt unless it refuses the item. `is_waiting` is then true until
   the item comes back, and never again.
-- If a receipt's item is waiting, `withdraw` hands it back: as `withdrawn`, unless it has waited too
-  long. A receipt never withdraws another item from the queue that gave it, even after a drain.
-- Overload doesn't start in the interval after a moment when the oldest wait was within the target.
-  It has started by the first call after the wait has stayed above the target for an interval, and
-  it ends exactly when the queue empties.
+- If a receipt's item is waiting, `withdraw` hands it back, as `withdrawn` if it's fresh. In the
+  queue that gave it, a receipt never withdraws another item, even after a drain.
+- Overload starts only once the oldest wait has stayed above `target` for a whole `interval`. The
+  next call that gives the queue the time then detects it. It ends exactly when the queue empties,
+  which may be in that same call. An item's wait counts until it leaves, even past its timeout.
 - `size()` is the number of items that were pushed and haven't come back, and never passes the
   latest capacity. `oldest_wait()` is how long the oldest of them had waited at the last call.
-- `set_capacity` never restarts an item's wait, and never makes a receipt stand for another item. It
-  displaces just as many fresh items as don't fit, and changes no other setting. It fails exactly if
-  the capacity is below 1, with `no_capacity`, and then leaves the queue exactly as it was.
+- `set_capacity` never restarts an item's wait, never makes a receipt stand for another item, and
+  changes no other setting. If too many fresh items are waiting, it displaces the oldest until the
+  rest fit.
+- Given a capacity below 1, `set_capacity` fails with `no_capacity`, and leaves the queue exactly as
+  it was. It accepts any other.
 - `new` accepts any settings whose capacity is at least 1, whose target isn't negative, whose other
   durations are more than zero, and whose `overload_timeout` is at most `timeout`. It refuses all
   others, with the error for a setting that's really bad.
@@ -147,10 +148,12 @@ shedqueue.stet says exactly what each call does. proved.stet states the rules ag
 series of calls, by a caller's own record of when it pushed each item.
 
 ### Where the proofs stop
-- Nothing checks that the times are true. If they run backwards, an item can be delivered though
-  your own clock says that it has waited for longer than `timeout`.
-- The proofs are checked for two types of item: integers, and a record of a number and a time. The
-  queue never looks inside an item.
+- They measure waits by the latest time that the queue has been given, and nothing checks that it's
+  true. While your clock is behind that time, waits don't grow. So an item can be delivered though
+  your clock says that it has expired, and an overload can be missed.
+- They don't stop a receipt from another queue from withdrawing one of this queue's items.
+- They're checked only with simple items: integers, or a record of a number and a time. The queue
+  never looks inside an item.
 - They rely on the claims of Stet's `List`, and on memory not running out.
 - They end when a call returns. Answering its drops is up to you, and so is calling `close`. For
   example, `queue.pop(now).0` loses that call's drops, with no warning. To have the compiler refuse
