@@ -45,3 +45,49 @@ hurt a user. Times are in milliseconds, and the timings are README.md's unless o
    at 0 and B at 79. A pop at 106 sheds B and delivers nothing. With an `expire` at 80, it gives B.
 8. **A lower capacity frees no memory.** After ten million integers had waited, a queue that was cut
    to a capacity of 1 still held over 500 MiB, until it was drained.
+
+## 2027-01-06, at 4ced3c0: no bug found
+This review looked where the first didn't: at the places where a user would run the queue.
+
+### What was tried
+- Four real cores sharing one queue through a `locked port`, with the real clock. They made four
+  million pushes, among pops, withdrawals and changes of capacity. Every item came back exactly
+  once, none was delivered late, and no receipt withdrew another's item.
+- An HTTP server with the default limits, queueing 1 MB frames while its worker was stopped.
+- JavaScript, WebAssembly and native builds of one caller, with 1.2 million random calls each. The
+  times were at both ends of their range and in the middle. All three gave the same answers.
+- Items with a cleanup, which ran once for each, and only after the item came back or the queue was
+  dropped. Also items that are queues, receipts or empty records, and receipts as a Map's keys.
+- `must finish` items through every call that moves one, also proved under `must not panic` and
+  `must terminate`. With those, the compiler refuses a `set_capacity` whose failure isn't caught.
+- A burst, a recovery from overload, a stopped worker, and a camera at 30 frames a second.
+- `stet publish`, on a copy, which passed.
+
+### More gaps for the owner to decide
+SPEC.md, README.md or NOTES.md allows each of these, so none is counted as a bug. Each was seen, and
+could hurt a user. The numbers go on from the first review's, with the same units and timings.
+
+9. **One call's drops can exceed a request's memory limit, and then they're all lost.** A server
+   keeps the queue in a `shared port`, whose method returns `push`'s drops to the request. The
+   capacity is 1,000, the target 1 s, the interval 3 s, the timeout 10 s and the overload timeout
+   2 s. Post 300 frames of 1 MB, serve none, and post one byte 5 s later. That request is given all
+   the drops, passes its default limit of 256 MiB, and is stopped with a 500. The frames have left
+   the queue, and none is answered. With 200 frames all were answered, and so were 400 when the
+   port's method dealt with the drops itself. README.md says that the proofs need memory not to run
+   out, but here the machine had plenty, and a caller can't ask for fewer drops at a time.
+10. **A burst that outlasts the target and the interval loses all that's left of it at once.** Push
+    200 items at 0, with room for them all, and pop one each millisecond. The pop at 106 sheds the
+    last 94, though all would have been served by 200, well within their timeout of 500. Likewise,
+    push just A at 0 and pop at 106: A is shed, and the worker gets nothing.
+11. **`is_overloaded()` can stay false while nothing at all is served.** This is gap 6 at its worst,
+    and would fool a health check. With no pops and a push every 20, it was false after all 500
+    pushes. With a push every 19, it was true after 521 of 527. A camera has the same trouble: with
+    a frame every 33, work that takes 100 and a capacity of 2, it was never true in a minute, and
+    450 new frames were refused while older ones waited.
+12. **A push with an earlier time gets a longer life.** That's gap 2 with no faulty clock, as when a
+    frame is pushed with the time of its capture. Pop at 400, push F at 0, and pop at 505: F is
+    delivered, though by the times given it's past its timeout.
+13. **Moving items to a new queue revives expired ones.** Push A at 0, close the queue a minute
+    later, and push its drops to a new one, as you might to change a timing. A is `drained`, with
+    nothing to show its age, and the new queue delivers it. README.md doesn't say to call `expire`
+    before `close`.
