@@ -37,7 +37,7 @@ data Outcome { delivered: Item?, drops: List<Drop<Item>>, receipt: Receipt? = no
 // proved of any Caller holds after any series of earlier calls.
 pub unique type Caller {
   queue: ShedQueue<Item>,
-  // The latest time that the queue has been given.
+  // The latest time that the queue has been given since it was last empty.
   clock: MonotonicTime = MonotonicTime.distant_past(),
   pushes: Size = 0,
 }
@@ -51,7 +51,10 @@ pub unique type Caller {
 pub fn Caller.new(settings: Settings) -> Caller { Caller { queue: ShedQueue.new(settings) } }
 
 fn Caller.make(edit self, call: Call) -> Outcome {
-  if call.is_timed() { @clock = max(@clock, call.now) }
+  if call.is_timed() {
+    @clock = if @queue.size() == 0 { call.now } else { max(@clock, call.now) }
+  }
+
   match call.action {
     :push => {
       item = Item { number: @pushes, pushed: @clock }
@@ -104,6 +107,50 @@ fn shows_overload(caller: Caller, call: Call, outcome: Outcome) -> Bool {
     or outcome.drops.any(drop => drop.reason is :shed)
     or (call.action is not :set_capacity(_)
       and outcome.drops.any(drop => drop.reason is :displaced))
+}
+
+// Once a queue is empty, no time that it was given before affects a later item. Any two empty
+// queues with the same settings are alike, whatever their pasts. This shows that they then give the
+// same answers to a call and are still alike, so it goes on through any series of calls.
+pub fn an_empty_queue_forgets_its_times(
+  edit one: Caller,
+  edit other: Caller,
+  call: Call,
+  twin: Call,
+) -> Bool {
+  proved require are_alike(one, other) and are_twins(one, call, other, twin)
+  claim result and are_alike(one, other)
+
+  outcome = one.make(call)
+  twin_outcome = other.make(twin)
+  outcome.delivered == twin_outcome.delivered
+    and outcome.drops == twin_outcome.drops
+    and (outcome.receipt is none) == (twin_outcome.receipt is none)
+    and one.queue.oldest_wait() == other.queue.oldest_wait()
+    and one.queue.is_overloaded() == other.queue.is_overloaded()
+}
+
+// The pushes are only counted so that both callers give their next item the same number.
+spec fn are_alike(one: Caller, other: Caller) -> Bool {
+  one.pushes == other.pushes
+    and one.queue.settings == other.queue.settings
+    and one.queue.entries() == other.queue.entries()
+    and if not one.queue.entries().is_empty() {
+      one.clock == other.clock
+        and one.queue.backlog_start() == other.queue.backlog_start()
+        and one.queue.is_overloaded() == other.queue.is_overloaded()
+    }
+}
+
+// Whether the calls are the same. Each queue has its own receipts, so two withdrawals are the same
+// if they ask for the item in the same place, or if both ask for none.
+spec fn are_twins(one: Caller, call: Call, other: Caller, twin: Call) -> Bool {
+  call.now == twin.now
+    and if call.action is :withdraw(mine) and twin.action is :withdraw(theirs) {
+      one.queue.receipts().find(mine) == other.queue.receipts().find(theirs)
+    } else {
+      call.action == twin.action
+    }
 }
 
 // No item leaves ahead of one that was accepted before it, whether it's delivered or dropped. The
@@ -385,7 +432,8 @@ spec fn stands_for(caller: Caller, receipt: Receipt, number: Int) -> Bool {
 // then overload doesn't start during the interval that follows, and nothing is shed, or displaced
 // by a push.
 pub fn a_burst_is_not_overload(edit caller: Caller, calm: MonotonicTime, calls: [Call]) -> Bool {
-  proved require not caller.queue.is_overloaded() and calm >= caller.clock
+  proved require not caller.queue.is_overloaded()
+  proved require calm >= caller.clock or caller.queue.entries().is_empty()
   proved require oldest_wait(caller, calm) <= caller.queue.settings.target
   proved require every call in calls { call.now - calm <= caller.queue.settings.interval }
   claim result
@@ -397,7 +445,8 @@ pub fn a_burst_is_not_overload(edit caller: Caller, calm: MonotonicTime, calls: 
 
     outcome = caller.make(call)
 
-    // The calls have to begin at `calm` or later, though their times may then fall back before it.
+    // The calls have to begin at `calm` or later. Their times may then fall back before it, except
+    // on an empty queue, which would take that time and so be at an earlier calm moment.
     if call.is_timed() and caller.clock < calm { return true }
     if shows_overload(caller, call, outcome) { return false }
   }

@@ -97,8 +97,6 @@ pub unique type ShedQueue<T: Owned + Any> {
 pub fn ShedQueue.new(settings: Settings) -> ShedQueue<T> fails SettingsError {
   claim succeeds == settings.are_valid()
   claim if succeeds { result.settings == settings and result.entries().is_empty() }
-
-  // The first call's time is never taken to have run backwards.
   claim if succeeds { result.time == MonotonicTime.distant_past() }
 
   // A failure never blames a setting that's fine.
@@ -187,7 +185,7 @@ pub fn ShedQueue.pop(edit self, now: MonotonicTime) -> (T?, List<Drop<T>>) {
   spec stale = (old self).stale_count(now)
   spec fresh = (old self).entries()[stale..]
 
-  claim @time == max(old @time, now) and @settings == old @settings
+  claim @time == (old self).time_at(now) and @settings == old @settings
   claim (old self).are_stale_drops(result.1, now)
   claim @is_overloaded() == ((old self).is_overloaded_at(now) and fresh.size > 1)
   claim if fresh.is_empty() {
@@ -214,7 +212,7 @@ pub fn ShedQueue.withdraw(edit self, receipt: Receipt, now: MonotonicTime) -> Li
   spec fresh = (old self).entries()[stale..]
   spec fresh_receipts = (old self).receipts()[stale..]
 
-  claim @time == max(old @time, now) and @settings == old @settings
+  claim @time == (old self).time_at(now) and @settings == old @settings
   claim (old self).are_stale_drops(result[..stale], now)
   claim @is_overloaded() == ((old self).is_overloaded_at(now) and not @entries().is_empty())
   claim if fresh_receipts.find(receipt) is some(position) {
@@ -242,7 +240,7 @@ pub fn ShedQueue.set_capacity(edit self, capacity: Int, now: MonotonicTime) -> L
 
   claim if capacity < 1 { fails :no_capacity and identical(self, old self) } else { succeeds }
   claim if succeeds {
-    @time == max(old @time, now)
+    @time == (old self).time_at(now)
       and @settings == Settings { ..old @settings, capacity }
       and result.size == dropped
       and (old self).are_stale_drops(result[..stale], now)
@@ -276,7 +274,7 @@ pub fn ShedQueue.set_capacity(edit self, capacity: Int, now: MonotonicTime) -> L
 // Hands back the items that have waited too long, oldest first. Every other call that takes a time
 // begins with this, so call it from a timer only if drops have to be noticed between those.
 pub fn ShedQueue.expire(edit self, now: MonotonicTime) -> List<Drop<T>> {
-  claim @time == max(old @time, now) and @settings == old @settings
+  claim @time == (old self).time_at(now) and @settings == old @settings
   claim (old self).are_stale_drops(result, now)
   claim identical(@entries(), (old self).entries()[result.size..])
   claim @receipts() == (old self).receipts()[result.size..]
@@ -370,9 +368,14 @@ pub spec fn ShedQueue.backlog_start(self) -> MonotonicTime? {
   if @entries().is_empty() { none } else { @detector.backlog_start }
 }
 
+// The time that a call at `now` is taken to have.
+pub spec fn ShedQueue.time_at(self, now: MonotonicTime) -> MonotonicTime {
+  if @entries().is_empty() { now } else { max(@time, now) }
+}
+
 // Whether a call at `now` would find the queue overloaded, before it drops anything.
 pub spec fn ShedQueue.is_overloaded_at(self, now: MonotonicTime) -> Bool {
-  late_for = max(@time, now) - @detector.backlog_start - @settings.target
+  late_for = @time_at(now) - @detector.backlog_start - @settings.target
   not @entries().is_empty() and (@detector.is_overloaded or late_for > @settings.interval)
 }
 
@@ -382,7 +385,7 @@ pub spec fn ShedQueue.timeout_at(self, now: MonotonicTime) -> Duration {
 
 // How many items would have waited too long by `now`.
 pub spec fn ShedQueue.stale_count(self, now: MonotonicTime) -> Int {
-  first_fresh = @entries().find_where(entry => max(@time, now) - entry.arrived < @timeout_at(now))
+  first_fresh = @entries().find_where(entry => @time_at(now) - entry.arrived < @timeout_at(now))
   first_fresh else @entries().size
 }
 
@@ -402,10 +405,10 @@ pub spec fn ShedQueue.is_after_push(
   stale = before.stale_count(now)
   fresh = before.entries()[stale..]
   fresh_receipts = before.receipts()[stale..]
-  entry = Entry { item, arrived: max(before.time, now) }
+  entry = Entry { item, arrived: before.time_at(now) }
   receipt = @receipts().last() else return false
 
-  @time == max(before.time, now)
+  @time == before.time_at(now)
     and @settings == before.settings
     and drops.size >= stale
     and before.are_stale_drops(drops[..stale], now)
@@ -430,7 +433,7 @@ pub spec fn ShedQueue.is_after_push(
 // Whether `drop` is the item at `index`, which has waited too long, with the true reason.
 spec fn ShedQueue.is_stale_drop(self, drop: Drop<T>, index: Int, now: MonotonicTime) -> Bool {
   entry = @entries().get(index) else return false
-  waited = max(@time, now) - entry.arrived
+  waited = @time_at(now) - entry.arrived
   identical(drop.item, entry.item) and match drop.reason {
     :expired => waited >= @settings.timeout
     :shed => @is_overloaded_at(now) and @settings.overload_timeout <= waited < @settings.timeout

@@ -26,6 +26,12 @@ fn Model.observe(edit self) {
 }
 
 fn Model.pass_time(edit self, until: Int) {
+  // An empty queue takes the time as given, and has no past but that of being empty.
+  if @waiters.is_empty() {
+    @now = until
+    @lowest_waits = List.filled(until + 1, 0)
+  }
+
   while @now < until {
     @now += 1
     @lowest_waits.push(@oldest_wait())
@@ -247,4 +253,9 @@ test "and on every run of five with changes of capacity" {
   limits = Limits { capacity: 2, target: each(0, 1), interval: 1, timeout: 4, overload_timeout: 3 }
   calls: List<Call> = [:push_with_receipt, :pop, :set_capacity(each(0, 1)), :set_capacity(3)]
   compare_every_run(limits, calls, [0, 1, 2])
+}
+
+test "and on every run of five whose times go back and forth, among drains and withdrawals" {
+  limits = Limits { capacity: 2, target: each(0, 1), interval: 1, timeout: 4, overload_timeout: 3 }
+  compare_every_run(limits, [:push_with_receipt, :pop, :withdraw(1), :drain], [-5, 2, 5])
 }
