@@ -25,15 +25,17 @@
 7. A call takes constant time, plus a constant for each item that it hands back (amortised). That
    holds wherever a withdrawn item stood, and however many have been withdrawn.
 8. A receipt withdraws its own item and never another from that queue, however old the receipt is,
-   even after a drain. It always does so if the item is still waiting and fresh.
+   even after a drain or when times repeat. It always does so if the item is still waiting and
+   fresh.
 9. Memory stays in proportion to the most items that have waited at once.
 10. Changing the capacity never restarts an item's wait, and never makes a receipt stand for another
     item.
 11. A change of capacity that fails leaves the queue exactly as it was, including its time.
+12. Once the queue is empty, no time that I gave before affects a later item.
 
 ## Other rules
-- A time that runs backwards counts as the latest one, however far back it is. README.md has to warn
-  that nothing then expires, and overload can't start, until the clock catches up.
+- An item's wait begins at the time that its push is taken to have. So one that's pushed to an empty
+  queue with a time long past may expire, or show overload, at the next call.
 - The backlog has cleared when the queue is empty, whether by delivery, dropping or withdrawal. So
   if items arrive `overload_timeout` or more apart, shedding ends overload each time.
 - Every sliding interval counts, with both its ends, so it doesn't matter when the queue was made.

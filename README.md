@@ -97,11 +97,13 @@ reject(queue.set_capacity(2 * workers, Clock.monotonic()))
   `timeout`, or items expire before their wait can show overload.
 - **A full queue** first drops what has expired. If it's still full, it drops the item that it would
   have served last: the newcomer, or under overload the oldest.
-- **A time that runs backwards** is taken to be the latest time that the queue has seen, so tasks
+- **Time.** If the queue is empty when a call begins, it takes that call's time as given, even an
+  earlier one. While items are waiting, an earlier time counts as the queue's current one, so tasks
   may read the clock in one order and call in another. Give every call a time from the same clock.
-  If that clock is set back, or one time is far in the future, **nothing expires and overload can't
-  start until the clock catches up**. `drain` doesn't undo that, so close the queue and make a new
-  one. `Clock.monotonic()` is safe from this.
+  If an item is pushed with a time that's far ahead, or the clock is set back while items are
+  waiting, **nothing expires and overload can't start until the queue empties or the clock catches
+  up**. A busy queue may never empty by itself, but **`drain` cures it**. `Clock.monotonic()` is
+  safe from this.
 - **Drops** are returned by the call that makes them, oldest first, except that a withdrawn item
   comes last. Each has its item and a reason:
 
@@ -129,6 +131,7 @@ capacity. An item is *fresh* until it has waited for `timeout`, or under overloa
   the item comes back, and never again.
 - If a receipt's item is waiting, `withdraw` hands it back, as `withdrawn` if it's fresh. In the
   queue that gave it, a receipt never withdraws another item, even after a drain.
+- Once the queue is empty, no time that you gave before affects a later item.
 - Overload starts only once the oldest wait has stayed above `target` for a whole `interval`. The
   next call that gives the queue the time then detects it. It ends exactly when the queue empties,
   which may be in that same call. An item's wait counts until it leaves, even past its timeout.
@@ -148,9 +151,9 @@ shedqueue.stet says exactly what each call does. proved.stet states the rules ag
 series of calls, by a caller's own record of when it pushed each item.
 
 ### Where the proofs stop
-- They measure waits by the latest time that the queue has been given, and nothing checks that it's
-  true. While your clock is behind that time, waits don't grow. So an item can be delivered though
-  your clock says that it has expired, and an overload can be missed.
+- They measure waits by the latest time that the queue has been given since it was last empty, and
+  nothing checks that it's true. While your clock is behind that time, waits don't grow. So an item
+  can be delivered though your clock says that it has expired, and an overload can be missed.
 - They don't stop a receipt from another queue from withdrawing one of this queue's items.
 - They're checked only with simple items: integers, or a record of a number and a time. The queue
   never looks inside an item.

@@ -1,8 +1,8 @@
 // A queue that absorbs brief bursts in arrival order, switches to newest first under standing
 // overload, and hands back every item that it drops.
 //
-// It never reads a clock. Each call is given the time, and a time that's earlier than one that the
-// queue has already seen is taken to be that later one.
+// It never reads a clock. Each call is given the time, which an empty queue takes as it is. While
+// items are waiting, a time that's earlier than the queue's current one counts as the current one.
 
 pub module
 
@@ -66,7 +66,7 @@ pub data Entry<T: Owned + Any> { item: T, arrived: MonotonicTime }
 // The type is unique, since a copy of a queue would deliver each item a second time.
 pub unique type ShedQueue<T: Owned + Any> {
   pub readonly settings: Settings,
-  // The latest time that any call has given.
+  // The queue's current time. It never goes back while items are waiting.
   pub readonly time: MonotonicTime = MonotonicTime.distant_past(),
   detector: Detector = Detector.new(),
   // The oldest is at the front, so the items that have expired are all there.
@@ -280,8 +280,10 @@ pub fn ShedQueue.expire(edit self, now: MonotonicTime) -> List<Drop<T>> {
   claim @receipts() == (old self).receipts()[result.size..]
   claim @is_overloaded() == ((old self).is_overloaded_at(now) and not @entries().is_empty())
 
-  @time = max(@time, now)
-  if not @waiting.is_empty() {
+  if @waiting.is_empty() {
+    @time = now
+  } else {
+    @time = max(@time, now)
     @detector.advance(@time, @settings.target, @settings.interval)
   }
 
