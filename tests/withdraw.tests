@@ -135,6 +135,18 @@ test "a withdrawal's time that runs backwards is taken to be the latest one" {
   expect queue.withdraw(b, at(5)) == [drop("B", :withdrawn)] and queue.oldest_wait() == 10ms
 }
 
+test "a closed queue's receipt finds nothing in the queue that replaces it" {
+  var closed = ShedQueue<Text>.new(usual)
+  alice = accept(edit closed, "Alice", 0)
+  expect closed.close() == [drop("Alice", :drained)]
+
+  var queue = ShedQueue<Text>.new(usual)
+  bob = accept(edit queue, "Bob", 1)
+  expect not queue.is_waiting(alice)
+  expect queue.withdraw(alice, at(4)) == [] and queue.oldest_wait() == 3ms
+  expect queue.withdraw(bob, at(5)) == [drop("Bob", :withdrawn)]
+}
+
 test "another queue may take a receipt for its own, but doesn't crash or lose an item" {
   var giver = ShedQueue<Text>.new(usual), other = ShedQueue<Text>.new(usual)
   receipts = ["A", "B", "C", "D"].map(item => accept(edit giver, item, 0))
