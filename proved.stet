@@ -428,6 +428,24 @@ spec fn stands_for(caller: Caller, receipt: Receipt, number: Int) -> Bool {
     }
 }
 
+// In any queue at all, a receipt only stands for an item whose wait began when its own item's did.
+// If there's none, it isn't waiting and withdraws nothing, as if its item had left.
+pub fn a_receipt_keeps_to_its_time(
+  edit giver: Caller,
+  pushed: MonotonicTime,
+  edit other: Caller,
+  now: MonotonicTime,
+) -> Bool {
+  claim result
+
+  receipt = giver.make(Call { action: :push_with_receipt, now: pushed }).receipt else return true
+  began = giver.clock
+  was_waiting = other.queue.is_waiting(receipt)
+  drops = other.make(Call { action: :withdraw(receipt), now }).drops
+  if was_waiting and not drops.any(drop => drop.item.pushed == began) { return false }
+  drops.all(drop => drop.reason is not :withdrawn or (was_waiting and drop.item.pushed == began))
+}
+
 // If the oldest wait is within the target at the moment `calm`, which may be between two calls,
 // then overload doesn't start during the interval that follows, and nothing is shed, or displaced
 // by a push.
