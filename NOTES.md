@@ -32,6 +32,8 @@
     item.
 11. A change of capacity that fails leaves the queue exactly as it was, including its time.
 12. Once the queue is empty, no time that I gave before affects a later item.
+13. A receipt from any queue never withdraws an item whose wait began at a different time from its
+    own item's.
 
 ## Other rules
 - An item's wait begins at the time that its push is taken to have. So one that's pushed to an empty

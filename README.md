@@ -70,10 +70,12 @@ That prints `/slow hung up`, and its place is free at once.
   back as `expired` or `shed`. If it had already left, that first step is all that happens.
 - A receipt stands for one push, however old it is, and even after a `drain`. You can copy it, store
   it and hand it to another task. Items with and without receipts can share a queue.
-- **Use a receipt only with the queue that gave it.** Another queue can't always tell it from its
-  own, and that includes one that you made to replace a closed queue. It may say that the item is
-  waiting, and withdraw one of its own, even one that was pushed without a receipt. It hands that
-  item back as `withdrawn`, so it doesn't crash or lose anything.
+- A receipt never stands for an item whose wait began at a different time from its own item's. So
+  another queue, such as one that replaces a closed queue, treats it as one whose item has left.
+- **The limit is two waits that began in the same microsecond,** by each queue's own time, as when
+  you push to two queues with one reading of the clock. The other queue may then say that the item
+  is waiting, and hand back one of its own as `withdrawn`, even one that was pushed without a
+  receipt. So if you run several queues, keep each receipt with the queue that gave it.
 
 ## When the number of workers changes
 Change the capacity of the queue that you have. With `workers` as their new number:
@@ -131,6 +133,8 @@ capacity. An item is *fresh* until it has waited for `timeout`, or under overloa
   the item comes back, and never again.
 - If a receipt's item is waiting, `withdraw` hands it back, as `withdrawn` if it's fresh. In the
   queue that gave it, a receipt never withdraws another item, even after a drain.
+- A receipt from any queue never withdraws an item whose wait began at a different time from its own
+  item's, and `is_waiting` never takes such an item for its own.
 - Once the queue is empty, no time that you gave before affects a later item.
 - Overload starts only once the oldest wait has stayed above `target` for a whole `interval`. The
   next call that gives the queue the time then detects it. It ends exactly when the queue empties,
@@ -154,7 +158,8 @@ series of calls, by a caller's own record of when it pushed each item.
 - They measure waits by the latest time that the queue has been given since it was last empty, and
   nothing checks that it's true. While your clock is behind that time, waits don't grow. So an item
   can be delivered though your clock says that it has expired, and an overload can be missed.
-- They don't stop a receipt from another queue from withdrawing one of this queue's items.
+- They don't stop another queue's receipt from withdrawing an item whose wait began at the same time
+  as its own item's.
 - They're checked only with simple items: integers, or a record of a number and a time. The queue
   never looks inside an item.
 - They rely on the claims of Stet's `List`, and on memory not running out.

@@ -6,7 +6,8 @@
 import ./shedqueue { Entry }
 
 // Stands for one push. The serial number tells it from the others that have used the same slot.
-pub type Receipt { slot: Size, serial: Int }
+// All lines count those alike, so only the arrival can tell it from another line's receipt.
+pub type Receipt { slot: Size, serial: Int, arrived: MonotonicTime }
 
 Receipt is Equal
 
@@ -76,7 +77,7 @@ pub fn Line.has(self, receipt: Receipt) -> Bool {
 
   receipt.slot < @slots.size
     and @slots[receipt.slot].serial == receipt.serial
-    and @slots[receipt.slot].entry is not none
+    and @slots[receipt.slot].entry?.arrived == receipt.arrived
 }
 
 // Adds an entry, and returns a receipt that this line has never given before.
@@ -93,7 +94,7 @@ pub fn Line.push_back(edit self, take entry: Entry<T>) -> Receipt {
     if @vacant.pop() is some(reused) { slot = reused }
   }
 
-  receipt = Receipt { slot, serial }
+  receipt = Receipt { slot, serial, arrived: entry.arrived }
   @receipts = proof_only(@receipts + [receipt])
 
   filled = Slot { entry, serial, previous: @back, next: 0 }
@@ -198,6 +199,7 @@ pub spec fn Line.entries(self) -> List<Entry<T>> {
   opaque
 
   claim result.size == @receipts.size
+  claim every i, entry in result { entry.arrived == @receipts[i].arrived }
 
   @receipts.map(receipt => @slots[receipt.slot].entry else never)
 }
@@ -225,7 +227,7 @@ pub spec fn Line.is_without(self, before: Line<T>, position: Int, entry: Entry<T
 spec fn Line.holds(self, receipt: Receipt) -> Bool {
   @slots.get(receipt.slot) is some(slot)
     and slot.serial == receipt.serial
-    and slot.entry is not none
+    and slot.entry?.arrived == receipt.arrived
 }
 
 spec fn are_linked<T: Owned + Any>(slots: [Slot<T>], ahead: Receipt, behind: Receipt) -> Bool {

@@ -121,8 +121,15 @@ pub fn an_empty_queue_forgets_its_times(
   proved require are_alike(one, other) and are_twins(one, call, other, twin)
   claim result and are_alike(one, other)
 
+  // Both calls begin alike, by dropping the same stale items.
+  prove one.queue.time_at(call.now) == other.queue.time_at(call.now)
+  prove one.queue.is_overloaded_at(call.now) == other.queue.is_overloaded_at(call.now)
+  prove one.queue.stale_count(call.now) == other.queue.stale_count(call.now)
+
   outcome = one.make(call)
   twin_outcome = other.make(twin)
+  prove outcome.drops == twin_outcome.drops by { cases call.action }
+  prove one.queue.entries() == other.queue.entries() by { cases call.action }
   outcome.delivered == twin_outcome.delivered
     and outcome.drops == twin_outcome.drops
     and (outcome.receipt is none) == (twin_outcome.receipt is none)

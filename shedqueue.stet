@@ -57,7 +57,7 @@ pub type Reason =
 pub data Drop<T: Owned + Any> { item: T, reason: Reason }
 
 // Stands for one push, and is plain data whatever the item's type. Use it only with the queue that
-// gave it, since another may take it for one of its own.
+// gave it, since another may take it for that of an item whose wait began at the very same time.
 pub type Receipt = line.Receipt
 
 // A waiting item. It's public only so that claims can speak of it.
@@ -328,6 +328,7 @@ pub fn ShedQueue.close(take self) -> List<Drop<T>> {
 
 fn drop_oldest<T: Owned + Any>(edit waiting: Line<T>, reason: Reason) -> Drop<T> {
   require not waiting.is_empty()
+  claim waiting.size() < (old waiting).size()  // A user's `must terminate` needs this.
 
   Entry { item, .. } = waiting.remove_first()
   Drop { item, reason }

@@ -75,6 +75,6 @@ refused private-field Int 'queue.settings.capacity = 0'
 refused private-field Int 'queue.waiting.shrink()'
 
 # A receipt can't be made up, or altered to stand for another push.
-refused private-field Int '_ = queue.is_waiting(Receipt { slot: 0, serial: 0 })'
+refused private-field Int '_ = queue.is_waiting(Receipt { slot: 0, serial: 0, arrived: now })'
 refused private-field Int 'var receipt = queue.push_with_receipt(1, now).0 else return' \
   'receipt.serial += 1' '_ = queue.is_waiting(receipt)'

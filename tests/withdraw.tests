@@ -147,7 +147,7 @@ test "a closed queue's receipt finds nothing in the queue that replaces it" {
   expect queue.withdraw(bob, at(5)) == [drop("Bob", :withdrawn)]
 }
 
-test "another queue may take a receipt for its own, but doesn't crash or lose an item" {
+test "if waits began together, another queue may take a receipt for its own, but loses no item" {
   var giver = ShedQueue<Text>.new(usual), other = ShedQueue<Text>.new(usual)
   receipts = ["A", "B", "C", "D"].map(item => accept(edit giver, item, 0))
   for receipt in receipts { expect other.withdraw(receipt, at(0)) == [] }
