@@ -81,7 +81,12 @@ That prints `/slow hung up`, and its place is free at once.
 Change the capacity of the queue that you have. With `workers` as their new number:
 
 ```stet
-reject(queue.set_capacity(2 * workers, Clock.monotonic()))
+drops = queue.set_capacity(2 * workers, Clock.monotonic()) catch _ {
+  // It only fails if there are no workers. Then nobody will serve what's waiting, so answer it now.
+  queue.drain()
+}
+
+reject(drops)
 ```
 
 - It first drops what has waited too long, as `push` and `pop` do, even if the capacity is the same.
@@ -90,7 +95,8 @@ reject(queue.set_capacity(2 * workers, Clock.monotonic()))
 - **If more items are left than fit, the oldest come back as `displaced`,** with or without overload.
   The queue is then exactly full. As when the oldest leave in any other way, the interval starts
   again if that brings the oldest wait within `target`. Otherwise the interval goes on.
-- A capacity below 1, as with no workers here, fails and does nothing. Its time isn't noted.
+- A capacity below 1 fails and does nothing, so the old one still applies, and its time isn't noted.
+  **Catch that failure,** or it can end your program with requests still waiting.
 
 ## How it behaves
 - **Overload** starts once the oldest item's wait has stayed above `target` for a whole `interval`.
@@ -186,3 +192,4 @@ series of calls, by a caller's own record of when it pushed each item.
 - That the compiler refuses to copy a queue, to change its fields, to make up a receipt, to ignore a
   call's whole result, or to lose a `must finish` item (test/misuse.sh).
 - That a program with `must not panic` and `must terminate` can use it (test/user.sh).
+- That the examples here print what they say, and answer every request (test/readme.sh).
