@@ -124,6 +124,21 @@ reject(drops)
 | `drained` | was still waiting at `drain` or `close` |
 | `withdrawn` | was still waiting, and hadn't waited too long, when `withdraw` was given its receipt |
 
+## When overload doesn't show
+**`is_overloaded()` can stay false while nothing is served.** Overload ends when the queue empties,
+even by shedding, so one call can find it, shed everything and end it. With the timings above, no
+pops and a push every 20ms, that happens every time. A full queue then goes on refusing new items,
+where an overloaded one would let them displace the old.
+
+- **Make `overload_timeout` longer than the longest gap between accepted items,** so that the newest
+  outlasts the shedding. A full queue accepts none until a pop makes room, so allow for the time
+  that your work takes too. With a camera frame every 33ms, work that takes 100ms and a capacity of
+  2, 20ms refuses 450 new frames in a minute, and 110ms refuses one. To keep overload showing even
+  if nothing is popped, at any capacity, go above `target + interval` plus the longest gap between
+  pushes. The price is that older items may be served under overload.
+- **Have a health check count the `shed` drops too,** since each shows that there was overload. If
+  calls can be `timeout` apart, count the `expired` ones as well.
+
 ## What's proved
 These hold for any valid settings and any series of calls, including withdrawals and changes of
 capacity. An item is *fresh* until it has waited for `timeout`, or under overload for
@@ -187,6 +202,7 @@ series of calls, by a caller's own record of when it pushed each item.
   to `set_capacity`. A lower one frees nothing. After 2^63 pushes, which would take centuries, the
   queue stops reusing memory so that its receipts stay unique.
 - Items that are optional or can't be copied, and use from several tasks.
+- The advice on choosing `overload_timeout` (tests/health.tests).
 - The wording of each `SettingsError`.
 - Agreement with a slow model that takes the minimum over every recorded wait.
 - That the compiler refuses to copy a queue, to change its fields, to make up a receipt, to ignore a
