@@ -139,6 +139,15 @@ where an overloaded one would let them displace the old.
 - **Have a health check count the `shed` drops too,** since each shows that there was overload. If
   calls can be `timeout` apart, count the `expired` ones as well.
 
+## When the items are large
+**One call can hand back all that's waiting,** even a `push`. If a server's shared queue returns
+those drops to the request that called, they count toward its memory limit. 300 stale frames of 1 MB
+pass a limit of 256 MiB, so the request is stopped, and none of them is ever answered.
+
+So **deal with the drops inside the shared port's method,** which a request's limit can't stop. It
+can't wait either, so have it record each drop's answer for whoever is waiting, and return only
+something small. Do that in every method that gets drops. tests/large_drops.tests shows both ways.
+
 ## What's proved
 These hold for any valid settings and any series of calls, including withdrawals and changes of
 capacity. An item is *fresh* until it has waited for `timeout`, or under overload for
@@ -202,7 +211,7 @@ series of calls, by a caller's own record of when it pushed each item.
   to `set_capacity`. A lower one frees nothing. After 2^63 pushes, which would take centuries, the
   queue stops reusing memory so that its receipts stay unique.
 - Items that are optional or can't be copied, and use from several tasks.
-- The advice on choosing `overload_timeout` (tests/health.tests).
+- The advice on choosing `overload_timeout` (tests/health.tests), and on large items.
 - The wording of each `SettingsError`.
 - Agreement with a slow model that takes the minimum over every recorded wait.
 - That the compiler refuses to copy a queue, to change its fields, to make up a receipt, to ignore a
