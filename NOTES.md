@@ -1,17 +1,7 @@
 # Notes
 
 ## Open questions about the spec
-- **What if more fresh items are waiting than a new capacity allows?** The ticket has the capacity
-  apply at once and the items stay, but rule 6 says that the queue never holds more than its
-  capacity. Taken as: rule 6 wins, and the call hands back just the excess. The alternatives are to
-  fail, though a queue under standing overload is often full and could then seldom shrink, or to
-  give up rule 6 and let the excess wait.
-- **Which items are the excess?** Taken as the oldest, even without overload, since dropping the
-  newest would break rule 3. If that brings the oldest wait within the target, the interval starts
-  again, by rule 4, though the ticket says that a change doesn't start it again.
-- **Should they have a reason of their own?** Taken as no: they're `displaced`, since a new reason
-  would stop a program that matches on every reason from compiling. So once a program lowers the
-  capacity, `displaced` no longer shows that there was overload.
+None.
 
 ## Rules that must always hold
 1. I'm never given an item that has expired.
@@ -52,6 +42,11 @@
 - A change of capacity begins as a push or a pop does, even if the capacity is the same, which is no
   error. The new one then applies at once. That neither starts nor ends overload, and if the items
   all fit, it doesn't start the interval again. A capacity below 1 fails as it does in `new`.
+- If more fresh items are waiting than a new capacity allows, the call hands back just the excess.
+- The oldest go, even without overload. If that brings the oldest wait within the target, the
+  interval starts again.
+- Their reason is `displaced`, so once a program lowers the capacity, that reason no longer shows
+  that there was overload.
 - Memory is taken as items arrive, and kept for reuse until `drain` or `close`. A higher capacity
   reserves none, and a lower one frees none.
 - One call can detect overload, shed everything and so end it. Its drops then say `shed`, though
