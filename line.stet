@@ -156,6 +156,7 @@ fn Line.vacate(edit self, slot: Size) -> Entry<T> {
     i == position or i == position + 1 or are_linked(@slots, order[i - 1], order[i])
   }
 
+  // And the neighbors on its two sides are now linked to each other.
   prove if 0 < position < order.size - 1 {
     are_linked(@slots, order[position - 1], order[position + 1])
   }
