@@ -71,11 +71,11 @@ That prints `/slow hung up`, and its place is free at once.
 - A receipt stands for one push, however old it is, and even after a `drain`. You can copy it, store
   it and hand it to another task. Items with and without receipts can share a queue.
 - A receipt never stands for an item whose wait began at a different time from its own item's. So
-  another queue, such as one that replaces a closed queue, treats it as one whose item has left.
-- **The limit is two waits that began in the same microsecond,** by each queue's own time, as when
-  you push to two queues with one reading of the clock. The other queue may then say that the item
-  is waiting, and hand back one of its own as `withdrawn`, even one that was pushed without a
-  receipt. So if you run several queues, keep each receipt with the queue that gave it.
+  another queue, such as one that replaces a closed queue, treats it as one whose item has left,
+  **unless it holds an item whose wait began in the same microsecond.** That happens if you push to
+  two queues with one reading of the clock. The other queue may then say that the item is waiting,
+  and hand back its own as `withdrawn`, even one that was pushed without a receipt. So if you run
+  several queues, keep each receipt with the queue that gave it.
 
 ## When the number of workers changes
 Change the capacity of the queue that you have. With `workers` as their new number:
@@ -135,9 +135,10 @@ where an overloaded one would let them displace the old.
   that your work takes too. With a camera frame every 33ms, work that takes 100ms and a capacity of
   2, 20ms refuses 450 new frames in a minute, and 110ms refuses one. To keep overload showing even
   if nothing is popped, at any capacity, go above `target + interval` plus the longest gap between
-  pushes. The price is that older items may be served under overload.
-- **Have a health check count the `shed` drops too,** since each shows that there was overload. If
-  calls can be `timeout` apart, count the `expired` ones as well.
+  pushes. `timeout` has to be at least as long. The price is that older items may be served under
+  overload.
+- **Have a health check count the `shed` drops too,** since each shows that there was overload.
+  Count the `expired` ones as well, since an item can time out before any call sheds it.
 
 ## When the items are large
 **One call can hand back all that's waiting,** even a `push`. If a server's shared queue returns
