@@ -1,55 +1,38 @@
-const usual = Settings {
-  capacity: 3,
-  target: 5ms,
-  interval: 100ms,
-  timeout: 500ms,
-  overload_timeout: 20ms,
-}
-
-fn at(elapsed: Duration) -> MonotonicTime { MonotonicTime.distant_past() + 1h + elapsed }
-
-// A queue that was given these items at time 0.
-fn queue_of(items: [Int], settings: Settings = usual) -> ShedQueue<Int> {
-  var queue = ShedQueue<Int>.new(settings)
-  for item in items { expect queue.push(item, at(0ms)) == [] }
-  queue
-}
-
-fn drop(item: Int, reason: Reason) -> Drop<Int> { Drop { item, reason } }
+import ./tests/helpers { at, drop, queue_of, usual, with_capacity }
 
 test "items leave in arrival order" {
-  var queue = queue_of([1, 2, 3])
+  var queue = queue_of([(1, 0ms), (2, 0ms), (3, 0ms)], with_capacity(3))
   for item in [1, 2, 3] { expect queue.pop(at(1ms)) == (item, []) }
   expect queue.pop(at(1ms)) == (none, [])
 }
 
 test "a full queue hands the newcomer back" {
-  var queue = queue_of([1, 2, 3])
+  var queue = queue_of([(1, 0ms), (2, 0ms), (3, 0ms)], with_capacity(3))
   expect queue.push(4, at(1ms)) == [drop(4, :refused)]
   expect queue.size() == 3
 }
 
 test "an item expires at the instant that its timeout ends" {
-  var queue = queue_of([1, 2], Settings { ..usual, timeout: 50ms })
+  var queue = queue_of([(1, 0ms), (2, 0ms)], Settings { ..usual, timeout: 50ms })
   expect queue.pop(at(50ms - 1us)) == (1, [])
   expect queue.pop(at(50ms)) == (none, [drop(2, :expired)])
 }
 
 test "expired items make room in a full queue" {
-  var queue = queue_of([1, 2, 3])
+  var queue = queue_of([(1, 0ms), (2, 0ms), (3, 0ms)], with_capacity(3))
   expect queue.push(4, at(500ms)) == [drop(1, :expired), drop(2, :expired), drop(3, :expired)]
   expect queue.pop(at(501ms)) == (4, [])
 }
 
 test "a timer can collect the expired items, and leave the rest" {
-  var queue = queue_of([1], Settings { ..usual, timeout: 50ms })
+  var queue = queue_of([(1, 0ms)], Settings { ..usual, timeout: 50ms })
   expect queue.push(2, at(10ms)) == []
   expect queue.expire(at(55ms)) == [drop(1, :expired)]
   expect queue.expire(at(55ms)) == [] and queue.size() == 1
 }
 
 test "overload starts once the wait has been above the target for a whole interval" {
-  var queue = queue_of([1])
+  var queue = queue_of([(1, 0ms)])
   expect queue.push(2, at(100ms)) == []
   _ = queue.expire(at(105ms))
   expect not queue.is_overloaded()
@@ -59,7 +42,7 @@ test "overload starts once the wait has been above the target for a whole interv
 
 test "a backlog that's being served too slowly is overload" {
   // No item waits for more than 20ms, but the oldest has always waited for at least 10ms.
-  var queue = queue_of([0])
+  var queue = queue_of([(0, 0ms)])
   expect queue.push(1, at(10ms)) == []
   for n in 2..=10 {
     expect queue.pop(at(n * 10ms)) == (n - 2, []) and queue.push(n, at(n * 10ms)) == []
@@ -71,7 +54,7 @@ test "a backlog that's being served too slowly is overload" {
 }
 
 test "a queue that's never empty isn't overloaded if its wait keeps falling to the target" {
-  var queue = queue_of([0])
+  var queue = queue_of([(0, 0ms)])
   for n in 1..100 {
     expect queue.push(n, at(n * 90ms)) == []
     expect queue.pop(at(n * 90ms + 5ms)) == (n - 1, []) and not queue.is_overloaded()
@@ -79,13 +62,13 @@ test "a queue that's never empty isn't overloaded if its wait keeps falling to t
 }
 
 test "an instant of being empty starts the interval again" {
-  var queue = queue_of([1])
+  var queue = queue_of([(1, 0ms)])
   expect queue.pop(at(100ms)) == (1, []) and queue.push(2, at(100ms)) == []
   expect queue.push(3, at(205ms)) == [] and not queue.is_overloaded()
 }
 
 test "a long idle time isn't overload" {
-  var queue = queue_of([1])
+  var queue = queue_of([(1, 0ms)])
   expect queue.pop(at(50ms)) == (1, [])
   expect queue.push(2, at(24h)) == [] and queue.push(3, at(24h)) == []
   expect queue.pop(at(24h + 50ms)) == (2, []) and not queue.is_overloaded()
@@ -93,7 +76,7 @@ test "a long idle time isn't overload" {
 
 test "an expired item counts toward overload until a call notices it" {
   has_timer = each(false, true)
-  var queue = queue_of([1], Settings { ..usual, timeout: 100ms })
+  var queue = queue_of([(1, 0ms)], Settings { ..usual, capacity: 3, timeout: 100ms })
   for item in [2, 3] { expect queue.push(item, at(99ms)) == [] }
   if has_timer {
     expect queue.expire(at(100ms)) == [drop(1, :expired)]
@@ -104,7 +87,7 @@ test "an expired item counts toward overload until a call notices it" {
 }
 
 test "a busy queue is never overloaded if its items expire within the target" {
-  var queue = queue_of([], Settings { ..usual, capacity: 1000, target: usual.timeout })
+  var queue = ShedQueue<Int>.new(Settings { ..usual, capacity: 1000, target: usual.timeout })
   for n in 0..2000 {
     _ = queue.push(n, at(n * 1ms))
     expect not queue.is_overloaded()
@@ -113,9 +96,9 @@ test "a busy queue is never overloaded if its items expire within the target" {
   expect queue.oldest_wait() == 499ms
 }
 
-// A queue that shed item 1 at 110ms, and holds 2 and 3, which arrived at 100ms.
+// A queue with room for three that shed item 1 at 110ms, and holds 2 and 3, which arrived at 100ms.
 fn overloaded_queue() -> ShedQueue<Int> {
-  var queue = queue_of([1])
+  var queue = queue_of([(1, 0ms)], with_capacity(3))
   expect queue.push(2, at(100ms)) == [] and queue.push(3, at(100ms)) == []
   expect queue.expire(at(110ms)) == [drop(1, :shed)] and queue.is_overloaded()
   queue
@@ -155,14 +138,14 @@ test "a full, overloaded queue gives the oldest item's place to the newcomer" {
 }
 
 test "displacing the only item doesn't end overload" {
-  var queue = queue_of([1], Settings { ..usual, capacity: 1, overload_timeout: 400ms })
+  var queue = queue_of([(1, 0ms)], Settings { ..usual, capacity: 1, overload_timeout: 400ms })
   expect queue.push(2, at(110ms)) == [drop(1, :displaced)] and queue.is_overloaded()
   expect queue.push(3, at(111ms)) == [drop(2, :displaced)] and queue.is_overloaded()
   expect queue.pop(at(111ms)) == (3, []) and not queue.is_overloaded()
 }
 
 test "one call can find overload, shed the whole backlog and recover" {
-  var queue = queue_of([1])
+  var queue = queue_of([(1, 0ms)])
   expect queue.push(2, at(100ms)) == []
   expect queue.push(3, at(500ms)) == [drop(1, :expired), drop(2, :shed)]
   expect not queue.is_overloaded() and queue.size() == 1
@@ -174,7 +157,7 @@ test "draining ends overload" {
 }
 
 test "while items are waiting, a time that runs backwards is taken to be the latest one" {
-  var queue = queue_of([], Settings { ..usual, timeout: 50ms })
+  var queue = ShedQueue<Int>.new(Settings { ..usual, timeout: 50ms })
   expect queue.push(1, at(100ms)) == [] and queue.push(2, at(0ms)) == []
   expect queue.pop(at(20ms)) == (1, []) and queue.time == at(100ms)
   expect queue.expire(at(149ms)) == []
@@ -182,14 +165,14 @@ test "while items are waiting, a time that runs backwards is taken to be the lat
 }
 
 test "after a push far in the future, nothing ages until the clock catches up" {
-  var queue = queue_of([1])
+  var queue = queue_of([(1, 0ms)])
   expect queue.push(2, at(24h)) == [drop(1, :expired)] and queue.push(3, at(1ms)) == []
   expect queue.pop(at(1h)) == (2, []) and queue.oldest_wait() == 0s
   expect queue.pop(at(24h + 500ms)) == (none, [drop(3, :expired)])
 }
 
 test "until then, or until the queue is empty, old items are delivered and overload is missed" {
-  var queue = queue_of([])
+  var queue = ShedQueue<Int>.new(usual)
   expect queue.push(1, at(24h)) == []
   for item in [2, 3] { expect queue.push(item, at(0ms)) == [] }
   for item in [1, 2, 3] {
@@ -207,14 +190,14 @@ test "times may be as far apart as their type allows" {
 }
 
 test "draining hands back every item, and leaves the queue usable" {
-  var queue = queue_of([1, 2])
+  var queue = queue_of([(1, 0ms), (2, 0ms)])
   expect queue.drain() == [drop(1, :drained), drop(2, :drained)]
   expect queue.push(3, at(1ms)) == []
   expect queue.close() == [drop(3, :drained)]
 }
 
 test "settings that make no sense are refused" {
-  expect ShedQueue<Int>.new(Settings { ..usual, capacity: each(0, -1) }) fails :no_capacity
+  expect ShedQueue<Int>.new(with_capacity(each(0, -1))) fails :no_capacity
   expect ShedQueue<Int>.new(Settings { ..usual, target: -1us }) fails :negative_target
   expect ShedQueue<Int>.new(Settings { ..usual, interval: each(0s, -1s) }) fails :no_interval
   expect ShedQueue<Int>.new(Settings { ..usual, timeout: each(0s, -1s) }) fails :no_timeout
@@ -234,12 +217,12 @@ test "each error's message names its setting, and says what it may be" {
 }
 
 test "a huge capacity takes no memory" {
-  expect queue_of([1], Settings { ..usual, capacity: Int.max_value() }).size() == 1
+  expect queue_of([(1, 0ms)], with_capacity(Int.max_value())).size() == 1
 }
 
 test "an item that's itself none isn't taken for an empty queue" {
   nothing: Text? = none
-  var queue = ShedQueue<Text?>.new(Settings { ..usual, capacity: 1 })
+  var queue = ShedQueue<Text?>.new(with_capacity(1))
   expect queue.push(nothing, at(0ms)) == []
   expect queue.push(nothing, at(0ms)) == [Drop { item: nothing, reason: :refused }]
   expect queue.pop(at(0ms)) == (some(nothing), [])
@@ -254,7 +237,7 @@ fn Request.answer(take self) -> Int {
 }
 
 test "an item can be one that mustn't be copied or forgotten" {
-  var queue = ShedQueue<Request>.new(Settings { ..usual, capacity: 1 }), answered = List<Int>()
+  var queue = ShedQueue<Request>.new(with_capacity(1)), answered = List<Int>()
   for id in [1, 2] {
     drops = queue.push(Request { id }, at(0ms))
     for Drop { item, .. } in take drops { answered.push(item.answer()) }
@@ -279,7 +262,7 @@ fn serve(edit queue: ShedQueue<Request>, now: MonotonicTime) -> Int? {
 }
 
 test "such an item can be delivered in either order, shed, displaced, drained or left to expire" {
-  var queue = ShedQueue<Request>.new(usual)
+  var queue = ShedQueue<Request>.new(with_capacity(3))
   for id in [1, 2] { expect answer_all(queue.push(Request { id }, at(0ms))) == [] }
   expect serve(edit queue, at(0ms)) == 1
 
@@ -325,7 +308,7 @@ test "such an item outlasts a change of capacity that fails, and comes back if i
 test "calls stay cheap with a backlog of half a million, in both orders" {
   backlog = 500_000
   settings = Settings { ..usual, capacity: backlog, overload_timeout: 400ms }
-  var queue = queue_of(List.filled_by(backlog, n => n), settings)
+  var queue = queue_of(List.filled_by(backlog, n => (n, 0ms)), settings)
   for n in 0..backlog {
     expect queue.pop(at(0ms)) == (n, []) and queue.push(backlog + n, at(0ms)) == []
   }

@@ -36,26 +36,22 @@ $(example 3 | sed 's/^./  &/')
 }
 END
 
+sed 's|^import shedqueue|import local/shedqueue|' "$package/tests/helpers.tests" > src/helpers.tests
+
 cat > src/main.tests <<'END'
+import ./helpers { usual }
 import system { FakeLog, FakeStdout }
 import tasks
 
-const usual = Settings {
-  capacity: 4,
-  target: 5ms,
-  interval: 100ms,
-  timeout: 500ms,
-  overload_timeout: 20ms,
-}
-
-fn queue_of(paths: [Text]) -> ShedQueue<Text> {
+// The examples read the clock themselves, so these requests arrive by it too.
+fn just_arrived(paths: [Text]) -> ShedQueue<Text> {
   var queue = ShedQueue<Text>.new(usual)
   for path in paths { expect queue.push_with_receipt(path, Clock.monotonic()).1 == [] }
   queue
 }
 
 test "the first two examples print what README.md says" {
-  var queue = queue_of([]), stdout = FakeStdout.new()
+  var queue = just_arrived([]), stdout = FakeStdout.new()
   with Console = edit stdout, Log = FakeLog.new() {
     expect main() == 0
     hang_up(edit queue)
@@ -67,7 +63,7 @@ test "the first two examples print what README.md says" {
 
 test "whatever an example finds in the queue, each request is answered exactly once" {
   var paths = List.filled_by(each(0..=usual.capacity), n => "/{n}")
-  var queue = queue_of(paths), stdout = FakeStdout.new()
+  var queue = just_arrived(paths), stdout = FakeStdout.new()
   _ = tasks.sleep(each(1ms, 110ms, 500ms))
   with Console = edit stdout {
     if each(false, true) {
@@ -86,7 +82,7 @@ test "whatever an example finds in the queue, each request is answered exactly o
 
 test "with no workers, the program goes on and answers what was waiting" {
   paths = List.filled_by(each(1, 2), n => "/{n}")
-  var queue = queue_of(paths), stdout = FakeStdout.new()
+  var queue = just_arrived(paths), stdout = FakeStdout.new()
   _ = tasks.sleep(1ms)
   with Console = edit stdout { change_capacity(edit queue, 0) }
   expect stdout.out.utf8_lossy() == paths.map(path => "503 for {path}: drained\n").join("")

@@ -5,6 +5,7 @@
 import random
 import shedqueue { Drop, Reason, Receipt, Settings, ShedQueue }
 import tasks
+import ./helpers { accept, at, drop, usual }
 
 const backlog = 2_000_000
 const rounds = 400_000
@@ -22,8 +23,6 @@ table State           | target: Duration | interval: Duration | timeout: Duratio
 
 type Call = push | pop | expire | shrink_by_one
 
-fn at(micros: Int) -> MonotonicTime { MonotonicTime.distant_past() + micros * 1us }
-
 // Each item of the backlog is the microsecond in which it arrived.
 fn queue_with_backlog(state: State, capacity: Int) -> ShedQueue<Int> {
   var queue = ShedQueue<Int>.new(Settings {
@@ -34,7 +33,7 @@ fn queue_with_backlog(state: State, capacity: Int) -> ShedQueue<Int> {
     overload_timeout: span,
   })
 
-  for n in 0..backlog { expect queue.push(n, at(n)).is_empty() }
+  for n in 0..backlog { expect queue.push(n, at(n * 1us)).is_empty() }
   queue
 }
 
@@ -45,9 +44,10 @@ fn repeat(call: Call, state: State, capacity: Int, pace: Int) {
   is_overloaded = state is :overloaded_shedding | :overloaded_expiring
   for round in 1..=rounds {
     clock = backlog - 1 + round * pace
+    now = at(clock * 1us)
     var drops = List<Drop<Int>>()
     while clock - oldest >= backlog {
-      drops.push(Drop { item: oldest, reason: state.stale })
+      drops.push(drop(oldest, state.stale))
       oldest += 1
       size -= 1
     }
@@ -57,30 +57,30 @@ fn repeat(call: Call, state: State, capacity: Int, pace: Int) {
         if size < capacity {
           size += 1
         } else if is_overloaded {
-          drops.push(Drop { item: oldest, reason: :displaced })
+          drops.push(drop(oldest, :displaced))
           oldest += 1
         } else {
-          drops.push(Drop { item: -round, reason: :refused })
+          drops.push(drop(-round, :refused))
         }
 
-        expect queue.push(-round, at(clock)) == drops
+        expect queue.push(-round, now) == drops
       }
       :pop => {
-        expect queue.pop(at(clock)) == (if is_overloaded { backlog - round } else { oldest }, drops)
+        expect queue.pop(now) == (if is_overloaded { backlog - round } else { oldest }, drops)
         if not is_overloaded { oldest += 1 }
         size -= 1
       }
-      :expire => expect queue.expire(at(clock)) == drops
+      :expire => expect queue.expire(now) == drops
       :shrink_by_one => {
-        drops.push(Drop { item: oldest, reason: :displaced })
+        drops.push(drop(oldest, :displaced))
         oldest += 1
         size -= 1
-        expect queue.set_capacity(size, at(clock)) == drops
+        expect queue.set_capacity(size, now) == drops
       }
     }
 
     expect queue.size() == size and queue.is_overloaded() == is_overloaded
-    expect queue.oldest_wait() == queue.time - at(oldest)
+    expect queue.oldest_wait() == queue.time - at(oldest * 1us)
   }
 }
 
@@ -98,48 +98,37 @@ test "pushes stay cheap while a large backlog grows" {
 
 test "overload starts and ends cheaply, and a drain is cheap, after a large backlog has gone" {
   var queue = queue_with_backlog(:overloaded_shedding, backlog)
-  expect queue.expire(at(2 * backlog)).size == backlog
+  expect queue.expire(at(2 * span)).size == backlog
 
   for round in 0..rounds {
-    clock = 2 * backlog + 2 * round
-    expect queue.push(round, at(clock)) == [] and not queue.is_overloaded()
-    expect queue.expire(at(clock + 2)) == [] and queue.is_overloaded()
+    now = at(2 * span + round * 2us)
+    expect queue.push(round, now) == [] and not queue.is_overloaded()
+    expect queue.expire(now + 2us) == [] and queue.is_overloaded()
 
     // A drain frees the backlog's memory, so the first half of the rounds do without one.
     if round < rounds / 2 {
-      expect queue.pop(at(clock + 2)) == (round, [])
+      expect queue.pop(now + 2us) == (round, [])
     } else {
-      expect queue.drain() == [Drop { item: round, reason: :drained }]
+      expect queue.drain() == [drop(round, :drained)]
     }
   }
 }
 
+// Under overload, its items outlast the 110ms by which the tests below move the clock.
 fn empty_queue(capacity: Int) -> ShedQueue<Int> {
-  ShedQueue.new(Settings {
-    capacity,
-    target: 5ms,
-    interval: 100ms,
-    timeout: 500ms,
-    overload_timeout: 400ms,
-  })
-}
-
-fn accept(edit queue: ShedQueue<Int>, item: Int) -> Receipt {
-  (receipt, drops) = queue.push_with_receipt(item, at(0))
-  expect drops == []
-  receipt else panic("an item that isn't refused gets a receipt")
+  ShedQueue.new(Settings { ..usual, capacity, overload_timeout: 400ms })
 }
 
 fn hang_up(edit queue: ShedQueue<Int>, item: Int, receipt: Receipt) {
   expect queue.is_waiting(receipt)
-  expect queue.withdraw(receipt, at(0)) == [Drop { item, reason: :withdrawn }]
-  expect not queue.is_waiting(receipt) and queue.withdraw(receipt, at(0)) == []
+  expect queue.withdraw(receipt, at(0ms)) == [drop(item, :withdrawn)]
+  expect not queue.is_waiting(receipt) and queue.withdraw(receipt, at(0ms)) == []
 }
 
 // A queue that was given the numbers from 1 to `backlog`, and has only the first and the last left.
 fn queue_after_a_crowd_hangs_up() -> ShedQueue<Int> {
   var queue = empty_queue(backlog), rng = random.new(1)
-  var clients = List.filled_by(backlog, i => (i + 1, accept(edit queue, i + 1)))
+  var clients = List.filled_by(backlog, i => (i + 1, accept(edit queue, i + 1, 0ms)))
   rng.shuffle(edit clients[1..backlog - 1])
   for (item, receipt) in clients[1..backlog - 1] { hang_up(edit queue, item, receipt) }
   queue
@@ -147,13 +136,13 @@ fn queue_after_a_crowd_hangs_up() -> ShedQueue<Int> {
 
 test "a crowd hangs up cheaply, in any order" {
   var queue = queue_after_a_crowd_hangs_up()
-  for item in [1, backlog] { expect queue.pop(at(0)) == (item, []) }
+  for item in [1, backlog] { expect queue.pop(at(0ms)) == (item, []) }
 }
 
 test "the other calls stay cheap once the crowd has gone" {
   is_overloaded = each(false, true)
   var queue = queue_after_a_crowd_hangs_up()
-  now = at(if is_overloaded { 110_000 } else { 0 })
+  now = at(if is_overloaded { 110ms } else { 0ms })
   for round in 0..rounds {
     expect queue.push(-round, now) == [] and queue.expire(now) == [] and queue.size() == 3
     expect queue.pop(now).1 == [] and queue.is_overloaded() == is_overloaded
@@ -167,16 +156,16 @@ test "the other calls stay cheap once the crowd has gone" {
 // Pushes 0, and then the numbers from 1 to `last`, each of which replaces the one before it.
 fn replace_up_to(last: Int) {
   var queue = empty_queue(4)
-  _ = accept(edit queue, 0)
-  var previous = accept(edit queue, 1)
+  _ = accept(edit queue, 0, 0ms)
+  var previous = accept(edit queue, 1, 0ms)
   for item in 2..=last {
-    receipt = accept(edit queue, item)
+    receipt = accept(edit queue, item, 0ms)
     hang_up(edit queue, item - 1, previous)
     previous = receipt
   }
 
   expect queue.size() == 2
-  for item in [0, last] { expect queue.pop(at(0)) == (item, []) }
+  for item in [0, last] { expect queue.pop(at(0ms)) == (item, []) }
 }
 
 // Keeping even one bit for each withdrawal would go over this limit.
@@ -188,23 +177,23 @@ test "nothing piles up while ten million items are withdrawn" {
 test "a million changes of capacity are cheap, with a million items waiting" {
   million = 1_000_000
   var queue = empty_queue(2)
-  expect queue.set_capacity(million, at(0)) == []
-  for item in 1..=million { _ = accept(edit queue, item) }
+  expect queue.set_capacity(million, at(0ms)) == []
+  for item in 1..=million { _ = accept(edit queue, item, 0ms) }
   for _ in 0..million / 2 {
     for capacity in [million * million, million] {
-      expect queue.set_capacity(capacity, at(0)) == []
+      expect queue.set_capacity(capacity, at(0ms)) == []
     }
   }
 
-  expect queue.push_with_receipt(0, at(0)) == (none, [Drop { item: 0, reason: :refused }])
-  expect queue.pop(at(0)) == (1, [])
+  expect queue.push_with_receipt(0, at(0ms)) == (none, [drop(0, :refused)])
+  expect queue.pop(at(0ms)) == (1, [])
 }
 
 test "a change to a huge capacity reserves no memory" {
   capacity = each(1_000_000, 1_000_000_000_000, Int.max_value())
   tasks.isolated(limits: tasks.Limits { memory: 1 << 20 }, () => {
     var queue = empty_queue(2)
-    expect queue.set_capacity(capacity, at(0)) == []
-    for item in 1..=3 { _ = accept(edit queue, item) }
+    expect queue.set_capacity(capacity, at(0ms)) == []
+    for item in 1..=3 { _ = accept(edit queue, item, 0ms) }
   })
 }

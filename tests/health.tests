@@ -1,15 +1,6 @@
 // Overload that `is_overloaded` doesn't show, and what README.md advises for it.
 import shedqueue { Drop, Reason, Settings, ShedQueue }
-
-const usual = Settings {
-  capacity: 1000,
-  target: 5ms,
-  interval: 100ms,
-  timeout: 500ms,
-  overload_timeout: 20ms,
-}
-
-fn at(ms: Int) -> MonotonicTime { MonotonicTime.distant_past() + 1h + ms * 1ms }
+import ./helpers { at, usual, with_capacity }
 
 // What a health check could have seen during a run.
 type Seen { drops: List<Drop<Int>> = [], overloaded_pushes: Int = 0 }
@@ -20,24 +11,25 @@ fn Seen.count(self, reason: Reason) -> Int { @drops.count(drop => drop.reason ==
 fn run(settings: Settings, duration_ms: Int, gap_ms: Int, work_ms: Int?) -> Seen {
   var queue = ShedQueue<Int>.new(settings), seen = Seen {}
   for ms in 0..duration_ms {
+    now = at(ms * 1ms)
     if ms % gap_ms == 0 {
-      seen.drops.append(queue.push(ms, at(ms)))
+      seen.drops.append(queue.push(ms, now))
       if queue.is_overloaded() { seen.overloaded_pushes += 1 }
     }
 
-    if work_ms is some(work) and ms % work == 0 { seen.drops.append(queue.pop(at(ms)).1) }
+    if work_ms is some(work) and ms % work == 0 { seen.drops.append(queue.pop(now).1) }
   }
 
   seen
 }
 
 test "if shedding keeps emptying a queue that nobody serves, only its drops show the overload" {
-  seen = run(usual, duration_ms: 10_000, gap_ms: 20, work_ms: none)
+  seen = run(with_capacity(1000), duration_ms: 10_000, gap_ms: 20, work_ms: none)
   expect seen.overloaded_pushes == 0 and seen.count(:shed) == 498
 }
 
 test "that also happens to a busy queue, if it's small enough to refuse the newcomers" {
-  seen = run(Settings { ..usual, capacity: 4 }, duration_ms: 10_000, gap_ms: 1, work_ms: none)
+  seen = run(with_capacity(4), duration_ms: 10_000, gap_ms: 1, work_ms: none)
   expect seen.overloaded_pushes == 0 and seen.count(:shed) == 376
 }
 

@@ -1,7 +1,8 @@
 // A server's request that pushes to a stale backlog of large frames, under the usual memory limit.
-import shedqueue { Drop, Settings, ShedQueue }
+import shedqueue { Drop, ShedQueue }
 import sim
 import tasks
+import ./helpers { at, with_capacity }
 
 const backlog = 300
 const request_limits = tasks.Limits { memory: 256 << 20 }
@@ -11,8 +12,6 @@ data Frame { id: Int, pixels: List<u8> }
 type Desk { queue: ShedQueue<Frame>, rejected: List<Int> = [] }
 
 shared port Inbox = Desk { push, push_and_reject, size, rejected_ids }
-
-fn at(ms: Int) -> MonotonicTime { MonotonicTime.distant_past() + ms * 1ms }
 
 fn Desk.push(edit self, take frame: Frame, now: MonotonicTime) -> List<Drop<Frame>> {
   @queue.push(frame, now)
@@ -28,16 +27,9 @@ fn Desk.size(self) -> Int { @queue.size() }
 fn Desk.rejected_ids(self) -> List<Int> { @rejected }
 
 fn desk_with_backlog() -> Desk {
-  var queue = ShedQueue<Frame>.new(Settings {
-    capacity: 1000,
-    target: 5ms,
-    interval: 100ms,
-    timeout: 500ms,
-    overload_timeout: 20ms,
-  })
-
+  var queue = ShedQueue<Frame>.new(with_capacity(1000))
   for id in 0..backlog {
-    expect queue.push(Frame { id, pixels: List.filled(1_000_000, u8(0)) }, at(0)).is_empty()
+    expect queue.push(Frame { id, pixels: List.filled(1_000_000, u8(0)) }, at(0ms)).is_empty()
   }
 
   Desk { queue }
@@ -50,7 +42,7 @@ test "a request that's handed all the drops is stopped, and they're lost" {
   with Inbox = desk_with_backlog() {
     expect tasks.isolated(
       limits: request_limits,
-      () => Inbox.push(small_frame(), at(500)).size,
+      () => Inbox.push(small_frame(), at(500ms)).size,
     ) fails tasks.StopReport { reason: :memory, .. }
 
     expect Inbox.size() == 1
@@ -59,7 +51,7 @@ test "a request that's handed all the drops is stopped, and they're lost" {
 
 test "none is lost if the shared port's method deals with them" {
   with Inbox = desk_with_backlog() {
-    tasks.isolated(limits: request_limits, () => Inbox.push_and_reject(small_frame(), at(500)))
+    tasks.isolated(limits: request_limits, () => Inbox.push_and_reject(small_frame(), at(500ms)))
     expect Inbox.rejected_ids() == List.filled_by(backlog, id => id) and Inbox.size() == 1
   }
 }
