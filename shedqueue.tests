@@ -156,39 +156,6 @@ test "draining ends overload" {
   expect queue.drain() == [drop(2, :drained), drop(3, :drained)] and not queue.is_overloaded()
 }
 
-test "while items are waiting, a time that runs backwards is taken to be the latest one" {
-  var queue = ShedQueue<Int>.new(Settings { ..usual, timeout: 50ms })
-  expect queue.push(1, at(100ms)) == [] and queue.push(2, at(0ms)) == []
-  expect queue.pop(at(20ms)) == (1, []) and queue.time == at(100ms)
-  expect queue.expire(at(149ms)) == []
-  expect queue.expire(at(150ms)) == [drop(2, :expired)]
-}
-
-test "after a push far in the future, nothing ages until the clock catches up" {
-  var queue = queue_of([(1, 0ms)])
-  expect queue.push(2, at(24h)) == [drop(1, :expired)] and queue.push(3, at(1ms)) == []
-  expect queue.pop(at(1h)) == (2, []) and queue.oldest_wait() == 0s
-  expect queue.pop(at(24h + 500ms)) == (none, [drop(3, :expired)])
-}
-
-test "until then, or until the queue is empty, old items are delivered and overload is missed" {
-  var queue = ShedQueue<Int>.new(usual)
-  expect queue.push(1, at(24h)) == []
-  for item in [2, 3] { expect queue.push(item, at(0ms)) == [] }
-  for item in [1, 2, 3] {
-    expect queue.pop(at(1h)) == (item, []) and not queue.is_overloaded()
-  }
-
-  expect queue.push(4, at(1h)) == [] and queue.pop(at(2h)) == (none, [drop(4, :expired)])
-}
-
-test "times may be as far apart as their type allows" {
-  var queue = ShedQueue<Int>.new(usual)
-  expect queue.push(1, MonotonicTime.distant_past()) == []
-  expect queue.push(2, MonotonicTime.distant_future()) == [drop(1, :expired)]
-  expect queue.pop(MonotonicTime.distant_future()) == (2, [])
-}
-
 test "draining hands back every item, and leaves the queue usable" {
   var queue = queue_of([(1, 0ms), (2, 0ms)])
   expect queue.drain() == [drop(1, :drained), drop(2, :drained)]

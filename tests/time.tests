@@ -1,15 +1,29 @@
-// Times that run backwards or far ahead, as a user of the package sees them.
-import shedqueue { ShedQueue }
-import ./helpers { accept, at, drop, usual, with_capacity }
+// Times that run backwards or far ahead.
+import shedqueue { Settings, ShedQueue }
+import ./helpers { accept, at, drop, queue_of, usual, with_capacity }
 
 const far_ahead = 1h
 
-test "a time far ahead doesn't keep a later item from expiring" {
+test "an item that's pushed behind another with an earlier time still gets its whole timeout" {
+  var queue = ShedQueue<Int>.new(Settings { ..usual, timeout: 50ms })
+  expect queue.push(1, at(100ms)) == [] and queue.push(2, at(0ms)) == []
+  expect queue.pop(at(20ms)) == (1, []) and queue.time == at(100ms)
+  expect queue.expire(at(149ms)) == []
+  expect queue.expire(at(150ms)) == [drop(2, :expired)]
+}
+
+test "oldest_wait counts from the queue's time for an item that was pushed with an earlier one" {
   var queue = ShedQueue<Text>.new(usual)
-  expect queue.expire(at(far_ahead)) == []
-  if each(false, true) { expect queue.drain() == [] }
+  _ = accept(edit queue, "A", 10ms)
+  _ = accept(edit queue, "B", 5ms)
+  expect queue.pop(at(12ms)) == ("A", []) and queue.oldest_wait() == 2ms
+}
+
+test "a withdrawal with an earlier time doesn't set back the waits of the other items" {
+  var queue = ShedQueue<Text>.new(usual)
   _ = accept(edit queue, "A", 0ms)
-  expect queue.pop(at(60_000ms)) == (none, [drop("A", :expired)])
+  b = accept(edit queue, "B", 10ms)
+  expect queue.withdraw(b, at(5ms)) == [drop("B", :withdrawn)] and queue.oldest_wait() == 10ms
 }
 
 test "an item that's pushed to an empty queue waits from its own time, even an earlier one" {
@@ -17,6 +31,14 @@ test "an item that's pushed to an empty queue waits from its own time, even an e
   expect queue.pop(at(400ms)) == (none, [])
   _ = accept(edit queue, "F", 0ms)
   expect queue.pop(at(505ms)) == (none, [drop("F", :expired)])
+}
+
+test "a time far ahead doesn't keep a later item from expiring" {
+  var queue = ShedQueue<Text>.new(usual)
+  expect queue.expire(at(far_ahead)) == []
+  if each(false, true) { expect queue.drain() == [] }
+  _ = accept(edit queue, "A", 0ms)
+  expect queue.pop(at(60_000ms)) == (none, [drop("A", :expired)])
 }
 
 test "overload is still found after a time far ahead" {
@@ -32,11 +54,22 @@ test "overload is still found after a time far ahead" {
   expect queue.is_overloaded() and queue.oldest_wait() == 6ms
 }
 
-test "while items are waiting, an earlier time counts as the queue's current one" {
-  var queue = ShedQueue<Text>.new(usual)
-  _ = accept(edit queue, "A", 10ms)
-  _ = accept(edit queue, "B", 5ms)
-  expect queue.pop(at(12ms)) == ("A", []) and queue.oldest_wait() == 2ms
+test "after a push far in the future, nothing ages until the clock catches up" {
+  var queue = queue_of([(1, 0ms)])
+  expect queue.push(2, at(24h)) == [drop(1, :expired)] and queue.push(3, at(1ms)) == []
+  expect queue.pop(at(1h)) == (2, []) and queue.oldest_wait() == 0s
+  expect queue.pop(at(24h + 500ms)) == (none, [drop(3, :expired)])
+}
+
+test "behind a push that's far ahead, old items are delivered and overload is missed" {
+  var queue = ShedQueue<Int>.new(usual)
+  expect queue.push(1, at(24h)) == []
+  for item in [2, 3] { expect queue.push(item, at(0ms)) == [] }
+  for item in [1, 2, 3] {
+    expect queue.pop(at(1h)) == (item, []) and not queue.is_overloaded()
+  }
+
+  expect queue.push(4, at(1h)) == [] and queue.pop(at(2h)) == (none, [drop(4, :expired)])
 }
 
 test "draining cures a push that was far ahead" {
@@ -49,19 +82,6 @@ test "draining cures a push that was far ahead" {
   expect queue.pop(at(1200ms)) == (none, [drop("C", :expired)])
 }
 
-test "a receipt withdraws only its own item when the same time comes again" {
-  var queue = ShedQueue<Text>.new(usual)
-  a = accept(edit queue, "A", 10ms)
-  expect queue.pop(at(20ms)) == ("A", [])
-  b = accept(edit queue, "B", 10ms)
-  expect queue.withdraw(a, at(11ms)) == [] and queue.oldest_wait() == 1ms
-
-  expect queue.drain() == [drop("B", :drained)]
-  c = accept(edit queue, "C", 10ms)
-  for receipt in [a, b] { expect queue.withdraw(receipt, at(11ms)) == [] }
-  expect queue.withdraw(c, at(12ms)) == [drop("C", :withdrawn)]
-}
-
 test "one pop that's far ahead makes no answer late in a standing overload" {
   var queue = ShedQueue<Int>.new(with_capacity(2000)), waits = List<Int>()
   for ms in 0..6000 {
@@ -71,4 +91,11 @@ test "one pop that's far ahead makes no answer late in a standing overload" {
   }
 
   expect waits.size == 6000 and waits.count(wait => wait >= 500) == 0 and queue.is_overloaded()
+}
+
+test "times may be as far apart as their type allows" {
+  var queue = ShedQueue<Int>.new(usual)
+  expect queue.push(1, MonotonicTime.distant_past()) == []
+  expect queue.push(2, MonotonicTime.distant_future()) == [drop(1, :expired)]
+  expect queue.pop(MonotonicTime.distant_future()) == (2, [])
 }

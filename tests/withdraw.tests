@@ -62,6 +62,19 @@ test "an old receipt never withdraws an equal item, even after a drain" {
   expect queue.is_waiting(fourth)
 }
 
+test "a receipt withdraws only its own item when the same time comes again" {
+  var queue = ShedQueue<Text>.new(usual)
+  a = accept(edit queue, "A", 10ms)
+  expect queue.pop(at(20ms)) == ("A", [])
+  b = accept(edit queue, "B", 10ms)
+  expect queue.withdraw(a, at(11ms)) == [] and queue.oldest_wait() == 1ms
+
+  expect queue.drain() == [drop("B", :drained)]
+  c = accept(edit queue, "C", 10ms)
+  for receipt in [a, b] { expect queue.withdraw(receipt, at(11ms)) == [] }
+  expect queue.withdraw(c, at(12ms)) == [drop("C", :withdrawn)]
+}
+
 test "an item that's withdrawn too late comes back as expired or shed" {
   (elapsed, reason) = each((500ms, Reason.expired), (106ms, Reason.shed))
   var queue = ShedQueue<Text>.new(usual)
@@ -108,13 +121,6 @@ test "a withdrawal can detect overload, and ends it only by emptying the queue" 
 
   for item in ["F", "G"] { _ = accept(edit queue, item, 110ms) }
   expect queue.pop(at(111ms)) == ("F", [])
-}
-
-test "a withdrawal's time that runs backwards is taken to be the latest one" {
-  var queue = ShedQueue<Text>.new(usual)
-  _ = accept(edit queue, "A", 0ms)
-  b = accept(edit queue, "B", 10ms)
-  expect queue.withdraw(b, at(5ms)) == [drop("B", :withdrawn)] and queue.oldest_wait() == 10ms
 }
 
 test "a closed queue's receipt finds nothing in the queue that replaces it" {
