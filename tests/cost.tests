@@ -5,7 +5,7 @@
 import random
 import shedqueue { Drop, Reason, Receipt, Settings, ShedQueue }
 import tasks
-import ./helpers { accept, at, drop, usual }
+import ./helpers { accept, at, drop, queue_of, usual, with_capacity }
 
 const backlog = 2_000_000
 const rounds = 400_000
@@ -94,6 +94,23 @@ test "calls stay cheap on a full queue, while the clock stands still or runs bac
 
 test "pushes stay cheap while a large backlog grows" {
   repeat(:push, each(State.all), capacity: 2 * backlog, pace: 0)
+}
+
+// If a call's work grew with the backlog, this would take some 10^11 steps and run out of time.
+test "pushes and pops that take turns stay cheap on half a million items, in both orders" {
+  size = 500_000
+  settings = Settings { ..usual, capacity: size, overload_timeout: 400ms }
+  var queue = queue_of(List.filled_by(size, n => (n, 0ms)), settings)
+  for n in 0..size {
+    expect queue.pop(at(0ms)) == (n, []) and queue.push(size + n, at(0ms)) == []
+  }
+
+  for n in 0..size {
+    expect queue.push(-n, at(200ms)) == [drop(size + n, :displaced)]
+    expect queue.pop(at(200ms)) == (-n, []) and queue.push(-n, at(200ms)) == []
+  }
+
+  expect queue.expire(at(600ms)).size == size
 }
 
 test "overload starts and ends cheaply, and a drain is cheap, after a large backlog has gone" {
@@ -187,6 +204,10 @@ test "a million changes of capacity are cheap, with a million items waiting" {
 
   expect queue.push_with_receipt(0, at(0ms)) == (none, [drop(0, :refused)])
   expect queue.pop(at(0ms)) == (1, [])
+}
+
+test "a new queue with a huge capacity reserves no memory" {
+  expect queue_of([(1, 0ms)], with_capacity(Int.max_value())).size() == 1
 }
 
 test "a change to a huge capacity reserves no memory" {
