@@ -1,4 +1,4 @@
-// Changes of capacity, as a user of the package sees them.
+// Changes of capacity.
 import shedqueue { ShedQueue }
 import ./helpers { accept, at, drop, queue_of, with_capacity }
 
@@ -32,7 +32,7 @@ test "a lower capacity applies at once, and each receipt still stands for its ow
   for item in ["C", "F"] { expect queue.pop(at(4ms)) == (item, []) }
 }
 
-test "the interval goes on through a change of capacity, and another can detect overload" {
+test "a change of capacity doesn't start the interval again, and can detect overload" {
   var queue = queue_of<Text>([("A", 0ms)], with_capacity(2))
   expect queue.set_capacity(3, at(100ms)) == [] and not queue.is_overloaded()
   _ = accept(edit queue, "B", 101ms)
@@ -64,14 +64,14 @@ test "a capacity below 1 fails, and the queue doesn't note the time" {
   expect queue.pop(at(1ms)) == ("A", [])
 }
 
-test "the same capacity is no error, and the call treats its time as the others do" {
+test "a change to the same capacity is no error, and treats its time as any call does" {
   var queue = queue_of<Text>([("A", 0ms), ("B", 10ms)], with_capacity(2))
   expect queue.set_capacity(2, at(5ms)) == [] and queue.oldest_wait() == 10ms
   expect queue.set_capacity(2, at(500ms)) == [drop("A", :expired), drop("B", :shed)]
   expect queue.size() == 0
 }
 
-test "the oldest items are displaced if there are too many, and their receipts are spent" {
+test "a capacity that's too low displaces the oldest items, and their receipts are spent" {
   var queue = ShedQueue<Text>.new(with_capacity(4))
   receipts = ["A", "B", "C", "D"].map(item => accept(edit queue, item, 0ms))
   expect queue.set_capacity(2, at(1ms)) == [drop("A", :displaced), drop("B", :displaced)]
@@ -85,7 +85,7 @@ test "the oldest items are displaced if there are too many, and their receipts a
   for item in ["C", "D", "F", "G"] { expect queue.pop(at(3ms)) == (item, []) }
 }
 
-test "stale items go before any is displaced, and displacing doesn't end overload" {
+test "a lower capacity drops stale items before it displaces any, and doesn't end overload" {
   var queue =
     queue_of<Text>([("A", 0ms), ("B", 100ms), ("C", 104ms), ("D", 105ms)], with_capacity(4))
   expect queue.set_capacity(2, at(106ms)) == [drop("A", :shed), drop("B", :displaced)]

@@ -151,12 +151,12 @@ fn queue_after_a_crowd_hangs_up() -> ShedQueue<Int> {
   queue
 }
 
-test "a crowd hangs up cheaply, in any order" {
+test "a large backlog is withdrawn cheaply, in any order" {
   var queue = queue_after_a_crowd_hangs_up()
   for item in [1, backlog] { expect queue.pop(at(0ms)) == (item, []) }
 }
 
-test "the other calls stay cheap once the crowd has gone" {
+test "push, pop, expire and drain stay cheap once a large backlog has been withdrawn" {
   is_overloaded = each(false, true)
   var queue = queue_after_a_crowd_hangs_up()
   now = at(if is_overloaded { 110ms } else { 0ms })

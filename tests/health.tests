@@ -28,7 +28,7 @@ test "if shedding keeps emptying a queue that nobody serves, only its drops show
   expect seen.overloaded_pushes == 0 and seen.count(:shed) == 498
 }
 
-test "that also happens to a busy queue, if it's small enough to refuse the newcomers" {
+test "a busy queue hides its overload if it's small enough to refuse the newcomers" {
   seen = run(with_capacity(4), duration_ms: 10_000, gap_ms: 1, work_ms: none)
   expect seen.overloaded_pushes == 0 and seen.count(:shed) == 376
 }

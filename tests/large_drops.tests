@@ -37,7 +37,7 @@ fn desk_with_backlog() -> Desk {
 
 fn small_frame() -> Frame { Frame { id: backlog, pixels: [0] } }
 
-test "a request that's handed all the drops is stopped, and they're lost" {
+test "a request that's handed a whole backlog of large drops is stopped, and they're lost" {
   sim.allow_panics(1)
   with Inbox = desk_with_backlog() {
     expect tasks.isolated(
@@ -49,7 +49,7 @@ test "a request that's handed all the drops is stopped, and they're lost" {
   }
 }
 
-test "none is lost if the shared port's method deals with them" {
+test "no large drop is lost if the shared port's method deals with the drops itself" {
   with Inbox = desk_with_backlog() {
     tasks.isolated(limits: request_limits, () => Inbox.push_and_reject(small_frame(), at(500ms)))
     expect Inbox.rejected_ids() == List.filled_by(backlog, id => id) and Inbox.size() == 1

@@ -222,7 +222,7 @@ test "the queue agrees with the model over long runs" (seed: u64) {
   _ = compare_long_run(seed, has_receipts: each(false, true), is_resized: each(false, true))
 }
 
-test "those runs reach every reason for a drop" {
+test "the long runs against the model reach every reason for a drop" {
   var reasons = Set<Reason>()
   for seed in 0..100 {
     reasons.add_all(compare_long_run(u64(seed), has_receipts: true))
@@ -244,18 +244,18 @@ test "the queue agrees with the model on every run of five calls" {
   compare_every_run(limits, [:push, :pop], [-1, 0, 1, 2])
 }
 
-test "and on every run of five with withdrawals" {
+test "the queue agrees with the model on every run of five calls with withdrawals" {
   limits = Limits { capacity: 3, target: each(0, 1), interval: 1, timeout: 4, overload_timeout: 3 }
   compare_every_run(limits, [:push_with_receipt, :pop, :withdraw(0), :withdraw(1)], [0, 1, 2])
 }
 
-test "and on every run of five with changes of capacity" {
+test "the queue agrees with the model on every run of five calls with changes of capacity" {
   limits = Limits { capacity: 2, target: each(0, 1), interval: 1, timeout: 4, overload_timeout: 3 }
   calls: List<Call> = [:push_with_receipt, :pop, :set_capacity(each(0, 1)), :set_capacity(3)]
   compare_every_run(limits, calls, [0, 1, 2])
 }
 
-test "and on every run of five whose times go back and forth, among drains and withdrawals" {
+test "the queue agrees with the model on every run of five calls whose times go back and forth" {
   limits = Limits { capacity: 2, target: each(0, 1), interval: 1, timeout: 4, overload_timeout: 3 }
   compare_every_run(limits, [:push_with_receipt, :pop, :withdraw(1), :drain], [-5, 2, 5])
 }

@@ -1,4 +1,4 @@
-// Receipts and withdrawals, as a user of the package sees them.
+// Receipts and withdrawals.
 import shedqueue { Reason, Receipt, Settings, ShedQueue }
 import ./helpers { accept, at, drop, usual }
 
@@ -98,7 +98,7 @@ test "a withdrawal that brings the oldest wait within the target prevents overlo
   expect queue.pop(at(107ms)) == ("B", []) and not queue.is_overloaded()
 }
 
-test "one that leaves it above the target doesn't" {
+test "a withdrawal that leaves the oldest wait above the target doesn't prevent overload" {
   var queue = queue_without_oldest(90ms)
   expect queue.oldest_wait() == 14ms
   expect queue.pop(at(107ms)) == ("C", []) and queue.is_overloaded()
