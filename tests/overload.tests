@@ -95,6 +95,15 @@ test "overload sheds an item at the instant that the shorter timeout ends" {
   expect queue.pop(at(120ms)) == (none, [drop(2, :shed)]) and not queue.is_overloaded()
 }
 
+test "if the two timeouts are equal, an item expires under overload and isn't shed" {
+  settings = Settings { ..usual, overload_timeout: 500ms }
+  var queue = queue_of<Text>([("A", 0ms), ("B", 100ms), ("C", 101ms)], settings)
+  expect queue.pop(at(106ms)) == ("C", []) and queue.is_overloaded()
+  expect queue.expire(at(499ms)) == []
+  expect queue.expire(at(500ms)) == [drop("A", :expired)]
+  expect queue.is_overloaded() and queue.oldest_wait() == 400ms
+}
+
 test "overload lasts while the remaining items are within the target" {
   var queue = overloaded_queue()
   expect queue.push(4, at(119ms)) == []

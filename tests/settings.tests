@@ -12,6 +12,28 @@ test "settings that make no sense are refused" {
   expect ShedQueue<Int>.new(Settings { ..usual, overload_timeout }) fails :bad_overload_timeout
 }
 
+test "if several settings are bad, the error names the first" {
+  var settings = Settings {
+    capacity: 0,
+    target: -1ms,
+    interval: 0s,
+    timeout: 0s,
+    overload_timeout: 0s,
+  }
+
+  expect ShedQueue<Int>.new(settings) fails :no_capacity
+  settings.capacity = 4
+  expect ShedQueue<Int>.new(settings) fails :negative_target
+  settings.target = 0s
+  expect ShedQueue<Int>.new(settings) fails :no_interval
+  settings.interval = 100ms
+  expect ShedQueue<Int>.new(settings) fails :no_timeout
+  settings.timeout = 500ms
+  expect ShedQueue<Int>.new(settings) fails :bad_overload_timeout
+  settings.overload_timeout = 500ms
+  expect ShedQueue<Int>.new(settings) succeeds
+}
+
 test "each SettingsError's message names its setting, and says what it may be" {
   expect SettingsError.all.map(error => "{error.name}: {error}") == [
     "no_capacity: capacity must be at least 1",

@@ -26,11 +26,28 @@ test "a withdrawal with an earlier time doesn't set back the waits of the other 
   expect queue.withdraw(b, at(5ms)) == [drop("B", :withdrawn)] and queue.oldest_wait() == 10ms
 }
 
+test "an item that displaces the only one waits from the queue's time, and not an earlier one" {
+  var queue =
+    queue_of<Text>([("A", 0ms)], Settings { ..usual, capacity: 1, overload_timeout: 400ms })
+  expect queue.push_with_receipt("B", at(110ms)).1 == [drop("A", :displaced)]
+  expect queue.push_with_receipt("C", at(50ms)).1 == [drop("B", :displaced)]
+  expect queue.expire(at(509ms)) == [] and queue.oldest_wait() == 399ms
+  expect queue.expire(at(510ms)) == [drop("C", :shed)] and not queue.is_overloaded()
+}
+
 test "an item that's pushed to an empty queue waits from its own time, even an earlier one" {
   var queue = ShedQueue<Text>.new(usual)
   expect queue.pop(at(400ms)) == (none, [])
   _ = accept(edit queue, "F", 0ms)
   expect queue.pop(at(505ms)) == (none, [drop("F", :expired)])
+}
+
+test "an empty queue takes an earlier time from a change of capacity, unless that fails" {
+  var queue = ShedQueue<Text>.new(usual)
+  expect queue.pop(at(50ms)) == (none, [])
+  expect queue.set_capacity(0, at(10ms)) fails :no_capacity
+  expect queue.time == at(50ms)
+  expect queue.set_capacity(2, at(10ms)) == [] and queue.time == at(10ms)
 }
 
 test "a time far ahead doesn't keep a later item from expiring" {

@@ -1,6 +1,6 @@
 // Receipts and withdrawals.
 import shedqueue { Reason, Receipt, Settings, ShedQueue }
-import ./helpers { accept, at, drop, usual }
+import ./helpers { accept, at, drop, queue_of, usual }
 
 test "a refused item gets no receipt, but one that displaces another does" {
   var queue = ShedQueue<Text>.new(Settings { ..usual, capacity: 1, overload_timeout: 400ms })
@@ -43,6 +43,15 @@ test "a withdrawal frees a place at once, and the other items keep their order" 
 
   expect queue.push("F", at(3ms)) == []
   for item in ["A", "C", "D", "F"] { expect queue.pop(at(4ms)) == (item, []) }
+}
+
+test "closing after a withdrawal from the middle hands back the rest in arrival order" {
+  var queue = queue_of<Text>([("A", 0ms), ("B", 100ms)])
+  c = accept(edit queue, "C", 101ms)
+  _ = accept(edit queue, "D", 102ms)
+  expect queue.withdraw(c, at(106ms)) == [drop("A", :shed), drop("C", :withdrawn)]
+  _ = accept(edit queue, "E", 107ms)
+  expect queue.close() == [drop("B", :drained), drop("D", :drained), drop("E", :drained)]
 }
 
 test "an old receipt never withdraws an equal item, even after a drain" {
@@ -133,6 +142,21 @@ test "a closed queue's receipt finds nothing in the queue that replaces it" {
   expect not queue.is_waiting(alice)
   expect queue.withdraw(alice, at(4ms)) == [] and queue.oldest_wait() == 3ms
   expect queue.withdraw(bob, at(5ms)) == [drop("Bob", :withdrawn)]
+}
+
+test "a withdrawal with another queue's receipt still gives the queue the time" {
+  var giver = ShedQueue<Text>.new(usual), other = queue_of<Text>([("Bob", 1ms), ("Cy", 100ms)])
+  alice = accept(edit giver, "Alice", 0ms)
+  expect other.withdraw(alice, at(107ms)) == [drop("Bob", :shed)]
+  expect other.is_overloaded() and other.oldest_wait() == 7ms
+}
+
+test "a receipt goes by when its item's wait began, and not by the time that the push gave" {
+  var giver = queue_of<Text>([("A", 10ms)]), other = queue_of<Text>([("X", 5ms), ("Y", 5ms)])
+  b = accept(edit giver, "B", 5ms)
+  expect not other.is_waiting(b)
+  expect other.withdraw(b, at(6ms)) == []
+  expect other.close() == [drop("X", :drained), drop("Y", :drained)]
 }
 
 test "if waits began together, another queue may take a receipt for its own, but loses no item" {
