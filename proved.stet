@@ -1,85 +1,12 @@
 // The harms that must never happen, proved for any series of calls, whose times may be in any
 // order. The package's users can't import this file, which is only here for its proofs.
+//
+// Each rule is a `pub fn` that returns false if it sees the harm, and claims that it never does. It
+// makes its calls through a Caller, which numbers its items and keeps its own clock. That's in
+// proofs/caller.stet, and the other parts only serve the proofs.
+part proofs/caller, proofs/counting
+
 import ./shedqueue { Drop, Entry, Receipt, Settings, ShedQueue }
-
-// Each item says which push it was and when that happened, so no two are alike, and its true age
-// doesn't depend on the queue's books.
-pub data Item { number: Int, pushed: MonotonicTime }
-
-// A withdrawal may bring any receipt at all, even one from another queue. A new capacity may be any
-// number, even one that fails.
-pub type Action =
-  | push
-  | push_with_receipt
-  | pop
-  | withdraw(Receipt)
-  | set_capacity(Int)
-  | expire
-  | drain
-
-pub data Call { action: Action, now: MonotonicTime }
-
-fn Call.is_push(self) -> Bool { @action is :push | :push_with_receipt }
-
-// Whether the queue notes the call's time.
-fn Call.is_timed(self) -> Bool {
-  match @action {
-    :drain => false
-    :set_capacity(capacity) => capacity >= 1
-    else => true
-  }
-}
-
-// What one call gave back.
-data Outcome { delivered: Item?, drops: List<Drop<Item>>, receipt: Receipt? = none }
-
-// A queue's user, who keeps books of their own. Every call preserves these claims, so a rule that's
-// proved of any Caller holds after any series of earlier calls.
-pub unique type Caller {
-  queue: ShedQueue<Item>,
-  // The latest time that the queue has been given since it was last empty.
-  clock: MonotonicTime = MonotonicTime.distant_past(),
-  pushes: Size = 0,
-}
-  claim @queue.time == @clock
-  claim every entry in @queue.entries() { entry.arrived == entry.item.pushed }
-  claim every entry in @queue.entries() { 0 <= entry.item.number < @pushes }
-  claim every j, later in @queue.entries() {
-    every i in 0..j { @queue.entries()[i].item.number < later.item.number }
-  }
-
-pub fn Caller.new(settings: Settings) -> Caller { Caller { queue: ShedQueue.new(settings) } }
-
-fn Caller.make(edit self, call: Call) -> Outcome {
-  if call.is_timed() {
-    @clock = if @queue.size() == 0 { call.now } else { max(@clock, call.now) }
-  }
-
-  match call.action {
-    :push => {
-      item = Item { number: @pushes, pushed: @clock }
-      @pushes += 1
-      Outcome { delivered: none, drops: @queue.push(item, call.now) }
-    }
-    :push_with_receipt => {
-      item = Item { number: @pushes, pushed: @clock }
-      @pushes += 1
-      (receipt, drops) = @queue.push_with_receipt(item, call.now)
-      Outcome { delivered: none, drops, receipt }
-    }
-    :pop => {
-      (delivered, drops) = @queue.pop(call.now)
-      Outcome { delivered, drops }
-    }
-    :withdraw(receipt) => Outcome { delivered: none, drops: @queue.withdraw(receipt, call.now) }
-    :set_capacity(capacity) => {
-      drops = @queue.set_capacity(capacity, call.now) catch _ { [] }
-      Outcome { delivered: none, drops }
-    }
-    :expire => Outcome { delivered: none, drops: @queue.expire(call.now) }
-    :drain => Outcome { delivered: none, drops: @queue.drain() }
-  }
-}
 
 // An item is never delivered once `timeout` has passed since its push. Nor is it delivered once
 // `overload_timeout` has, if the queue shows any sign of overload before, during or after the call.
@@ -271,92 +198,6 @@ pub fn nothing_is_lost_or_doubled(take caller: Caller, calls: [Call], item: Item
 
   Caller { queue, .. } = take caller
   outstanding == queue.close().count(drop => drop.item == item)
-}
-
-// Makes a call, and returns how many times `item` went in, less how many times it came out.
-fn count_change(edit caller: Caller, call: Call, item: Item) -> Int {
-  spec before = (old caller).queue.entries()
-  claim times_in(caller.queue.entries(), item) == times_in(before, item) + result by {
-    cases call.action
-  }
-
-  spec queue = caller.queue
-  spec stale = queue.stale_count(call.now)
-  number = caller.pushes
-  outcome = caller.make(call)
-  newcomer = Item { number, pushed: caller.clock }
-  proof if call.is_push() {
-    push_counts(queue, caller.queue, newcomer, call.now, outcome.drops, item)
-  } else if call.action is :drain {
-    same_counts(outcome.drops, before, item)
-  } else if call.action is :set_capacity(_) {
-    front_counts(outcome.drops, before, item)
-  } else {
-    stale_counts(queue, call.now, outcome.drops, item)
-  }
-
-  proof if call.action is :withdraw(receipt)
-      and queue.receipts()[stale..].find(receipt) is some(at) {
-    count_without(before[stale..], at, item)
-  }
-
-  var change = -outcome.drops.count(drop => drop.item == item)
-  if call.is_push() and item == newcomer { change += 1 }
-  if outcome.delivered == item { change -= 1 }
-  change
-}
-
-spec fn times_in(entries: [Entry<Item>], item: Item) -> Int {
-  entries.count(entry => entry.item == item)
-}
-
-spec fn times_dropped(drops: [Drop<Item>], item: Item) -> Int {
-  drops.count(drop => drop.item == item)
-}
-
-proof fn push_counts(
-  before: ShedQueue<Item>,
-  after: ShedQueue<Item>,
-  newcomer: Item,
-  now: MonotonicTime,
-  drops: [Drop<Item>],
-  item: Item,
-) {
-  require after.is_after_push(before, newcomer, now, drops)
-  claim times_in(after.entries(), item) + times_dropped(drops, item)
-    == times_in(before.entries(), item) + Int(newcomer == item)
-
-  stale_counts(before, now, drops, item)
-}
-
-// The stale items come back as the first drops, so the rest of a proof is only about the fresh
-// ones.
-proof fn stale_counts(queue: ShedQueue<Item>, now: MonotonicTime, drops: [Drop<Item>], item: Item) {
-  spec stale = queue.stale_count(now)
-
-  require stale <= drops.size, queue.are_stale_drops(drops[..stale], now)
-
-  claim times_in(queue.entries(), item) - times_dropped(drops, item)
-    == times_in(queue.entries()[stale..], item) - times_dropped(drops[stale..], item)
-
-  same_counts(drops[..stale], queue.entries()[..stale], item)
-}
-
-proof fn front_counts(drops: [Drop<Item>], entries: [Entry<Item>], item: Item) {
-  require drops.size <= entries.size, every i, drop in drops { drop.item == entries[i].item }
-  claim times_in(entries, item)
-    == times_dropped(drops, item) + times_in(entries[drops.size..], item)
-}
-
-proof fn count_without(entries: [Entry<Item>], at: Int, item: Item) {
-  require 0 <= at < entries.size
-  claim times_in(entries.without(at), item)
-    == times_in(entries, item) - Int(entries[at].item == item)
-}
-
-proof fn same_counts(drops: [Drop<Item>], entries: [Entry<Item>], item: Item) {
-  require drops.size == entries.size, every i, drop in drops { drop.item == entries[i].item }
-  claim times_dropped(drops, item) == times_in(entries, item)
 }
 
 // A push is either refused or given a receipt, which stands for that item through any later calls.
