@@ -158,20 +158,20 @@ capacity. An item is *fresh* until it has waited for `timeout`, or under overloa
   whenever one is waiting.
 - Every item that's pushed is still waiting, or has come back exactly once: delivered, or dropped
   for the reason that the table gives. Nothing is dropped otherwise.
+- `size()` is the number of items that were pushed and haven't come back, and never passes the
+  latest capacity. `oldest_wait()` is how long the oldest of them had waited at the last call.
 - Accepted items leave in arrival order, whether they're delivered or dropped. The exceptions are a
   withdrawn item, and that under overload `pop` delivers the newest.
+- Overload starts only once the oldest wait has stayed above `target` for a whole `interval`. The
+  next call that gives the queue the time then detects it. It ends exactly when the queue empties,
+  which may be in that same call. An item's wait counts until it leaves, even past its timeout.
+- Once the queue is empty, no time that you gave before affects a later item.
 - `push_with_receipt` gives a receipt unless it refuses the item. `is_waiting` is then true until
   the item comes back, and never again.
 - If a receipt's item is waiting, `withdraw` hands it back, as `withdrawn` if it's fresh. In the
   queue that gave it, a receipt never withdraws another item, even after a drain.
 - A receipt from any queue never withdraws an item whose wait began at a different time from its own
   item's, and `is_waiting` never takes such an item for its own.
-- Once the queue is empty, no time that you gave before affects a later item.
-- Overload starts only once the oldest wait has stayed above `target` for a whole `interval`. The
-  next call that gives the queue the time then detects it. It ends exactly when the queue empties,
-  which may be in that same call. An item's wait counts until it leaves, even past its timeout.
-- `size()` is the number of items that were pushed and haven't come back, and never passes the
-  latest capacity. `oldest_wait()` is how long the oldest of them had waited at the last call.
 - `set_capacity` never restarts an item's wait, never makes a receipt stand for another item, and
   changes no other setting. If too many fresh items are waiting, it displaces the oldest until the
   rest fit.
