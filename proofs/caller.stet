@@ -54,15 +54,12 @@ fn Caller.make(edit self, call: Call) -> Outcome {
     @clock = if @queue.size() == 0 { call.now } else { max(@clock, call.now) }
   }
 
+  item = Item { number: @pushes, pushed: @clock }
+  if call.is_push() { @pushes += 1 }
+
   match call.action {
-    :push => {
-      item = Item { number: @pushes, pushed: @clock }
-      @pushes += 1
-      Outcome { delivered: none, drops: @queue.push(item, call.now) }
-    }
+    :push => Outcome { delivered: none, drops: @queue.push(item, call.now) }
     :push_with_receipt => {
-      item = Item { number: @pushes, pushed: @clock }
-      @pushes += 1
       (receipt, drops) = @queue.push_with_receipt(item, call.now)
       Outcome { delivered: none, drops, receipt }
     }
