@@ -15,9 +15,7 @@ fn count_change(edit caller: Caller, call: Call, item: Item) -> Int {
   newcomer = Item { number, pushed: caller.clock }
   proof if call.is_push() {
     push_counts(queue, caller.queue, newcomer, call.now, outcome.drops, item)
-  } else if call.action is :drain {
-    same_counts(outcome.drops, before, item)
-  } else if call.action is :set_capacity(_) {
+  } else if call.action is :drain | :set_capacity(_) {
     front_counts(outcome.drops, before, item)
   } else {
     stale_counts(queue, call.now, outcome.drops, item)
@@ -67,7 +65,7 @@ proof fn stale_counts(queue: ShedQueue<Item>, now: MonotonicTime, drops: [Drop<I
   claim times_in(queue.entries(), item) - times_dropped(drops, item)
     == times_in(queue.entries()[stale..], item) - times_dropped(drops[stale..], item)
 
-  same_counts(drops[..stale], queue.entries()[..stale], item)
+  front_counts(drops[..stale], queue.entries(), item)
 }
 
 proof fn front_counts(drops: [Drop<Item>], entries: [Entry<Item>], item: Item) {
@@ -80,9 +78,4 @@ proof fn count_without(entries: [Entry<Item>], at: Int, item: Item) {
   require 0 <= at < entries.size
   claim times_in(entries.without(at), item)
     == times_in(entries, item) - Int(entries[at].item == item)
-}
-
-proof fn same_counts(drops: [Drop<Item>], entries: [Entry<Item>], item: Item) {
-  require drops.size == entries.size, every i, drop in drops { drop.item == entries[i].item }
-  claim times_dropped(drops, item) == times_in(entries, item)
 }
