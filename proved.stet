@@ -5,7 +5,7 @@
 // Each rule is a `pub fn` that returns false if it sees the harm, and claims that it never does. It
 // makes its calls through a Caller, which numbers its items and keeps its own clock. That's in
 // proofs/caller.stet, and the other parts only serve the proofs.
-part proofs/caller, proofs/counting
+part proofs/caller, proofs/counting, proofs/receipts
 
 import ./shedqueue { Drop, Entry, Receipt, Settings, ShedQueue }
 
@@ -306,32 +306,15 @@ fn honors_receipt(edit caller: Caller, call: Call, receipt: Receipt, number: Int
   proved require stands_for(caller, receipt, number)
   claim result and stands_for(caller, receipt, number)
 
-  // The proof follows the item from its position `at`, which is -1 if it has already left. The call
-  // begins by dropping the oldest `cut` items.
-  spec before = caller.queue.entries()
-  spec receipts = caller.queue.receipts()
-  spec cut = match call.action {
-    :drain => before.size
-    :set_capacity(capacity) => if capacity < 1 {
-      0
-    } else {
-      max(caller.queue.stale_count(call.now), before.size - capacity)
-    }
-    else => caller.queue.stale_count(call.now)
-  }
-
-  spec at = receipts.find(receipt) else -1
+  spec before = caller.queue
   was_waiting = caller.queue.is_waiting(receipt)
-  prove every i, entry in before { (entry.item.number == number) == (i == at) }
-  prove every i, held in receipts { (held == receipt) == (i == at) }
-
+  proof locate_item(caller, receipt, number)
   outcome = caller.make(call)
+  proof follow_item(before, call, outcome, receipt, number)
+  prove stands_for(caller, receipt, number)
+
   came_back = outcome.returns_item(number)
   is_mine = call.action == :withdraw(receipt)
-  prove cut <= outcome.drops.size and every i in 0..cut { outcome.drops[i].item == before[i].item }
-
-  prove if 0 <= at < cut { outcome.drops[at].item.number == number and came_back }
-  prove stands_for(caller, receipt, number)
 
   // The receipt says that the item is waiting until it comes back, and it never comes back again.
   if caller.queue.is_waiting(receipt) != (was_waiting and not came_back) { return false }
