@@ -14,7 +14,16 @@ cat > src/main.stet <<'END'
 must not panic
 must terminate
 
-import local/shedqueue { Settings, ShedQueue }
+import local/shedqueue { Entry, Settings, ShedQueue }
+
+// A user's own claims can speak of the entries.
+fn push_to_empty(edit queue: ShedQueue<Text>, entry: Entry<Text>) {
+  proved require queue.entries().is_empty()
+  claim queue.entries() == [entry]
+
+  Entry { item, arrived } = entry
+  _ = queue.push(item, arrived)
+}
 
 fn main() {
   now = MonotonicTime.distant_past()
@@ -26,7 +35,7 @@ fn main() {
     overload_timeout: 1s,
   })
 
-  _ = queue.push("a", now)
+  push_to_empty(edit queue, Entry { item: "a", arrived: now })
   (given, _) = queue.push_with_receipt("b", now)
   if given is some(receipt) and queue.is_waiting(receipt) { _ = queue.withdraw(receipt, now) }
   _ = queue.set_capacity(1, now)
