@@ -3,7 +3,8 @@
 // It's a doubly linked list whose nodes are slots in one List. A slot is used again once its item
 // has left, so there are only as many as have been in use at once.
 
-import ./shedqueue { Entry }
+// A waiting item, and when its wait began.
+pub data Entry<T: Owned + Any> { item: T, arrived: MonotonicTime }
 
 // Stands for one push. The serial number tells it from the others that have used the same slot.
 // All lines count those alike, so only the arrival can tell it from another line's receipt.

@@ -60,8 +60,8 @@ pub data Drop<T: Owned + Any> { item: T, reason: Reason }
 // gave it, since another may take it for that of an item whose wait began at the very same time.
 pub type Receipt = line.Receipt
 
-// A waiting item. It's public only so that claims can speak of it.
-pub data Entry<T: Owned + Any> { item: T, arrived: MonotonicTime }
+// A waiting `item`, and when it `arrived`. It's public only so that claims can speak of it.
+pub type Entry<T: Owned + Any> = line.Entry<T>
 
 // The type is unique, since a copy of a queue would deliver each item a second time.
 pub unique type ShedQueue<T: Owned + Any> {
