@@ -4,7 +4,7 @@
 None.
 
 ## Rules that must always hold
-1. I'm never given an item that has expired.
+1. I'm never given a stale item.
 2. Every item that I push is still waiting, or comes back to me exactly once: delivered, or dropped
    with the true reason. So an item that I've withdrawn is never delivered.
 3. Until overload is detected, my items leave in the order that they arrived.
@@ -31,7 +31,7 @@ None.
 - The backlog has cleared when the queue is empty, whether by delivery, dropping or withdrawal. So
   if items arrive `overload_timeout` or more apart, shedding ends overload each time.
 - Every sliding interval counts, with both its ends, so it doesn't matter when the queue was made.
-- An overdue item is waiting until a call notices it. Its wait counts toward overload until then, so
+- A stale item is waiting until a call notices it. Its wait counts toward overload until then, so
   an extra call can prevent an overload, and its receipt still says that it's waiting.
 - The two timeouts may be equal. The target may be as long as the timeout, or longer, and then a
   busy queue never detects overload.
@@ -52,5 +52,5 @@ None.
 - One call can detect overload, shed everything and so end it. Its drops then say `shed`, though
   `is_overloaded()` is false both before and after.
 - Displacing doesn't empty the queue, even at a capacity of 1, so it never ends overload.
-- `drain` and `close` take no time, so they report even an overdue item as `drained`. `drain` also
+- `drain` and `close` take no time, so they report even a stale item as `drained`. `drain` also
   ends overload.

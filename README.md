@@ -58,7 +58,7 @@ reject(refusals)
 // Later, the client hangs up.
 if receipt is some(held) {
   for drop in queue.withdraw(held, Clock.monotonic()) {
-    // The other drops have waited too long, and still need their answers.
+    // The other drops are stale, and still need their answers.
     if drop.reason is :withdrawn { Console.print("{drop.item} hung up") } else { reject([drop]) }
   }
 }
@@ -66,7 +66,7 @@ if receipt is some(held) {
 
 That prints `/slow hung up`, and its place is free at once.
 
-- `withdraw` first drops what has waited too long, as `push` and `pop` do, so your item may come
+- `withdraw` first drops the stale items, as `push` and `pop` do, so your item may come
   back as `expired` or `shed`. If it had already left, that first step is all that happens.
 - A receipt stands for one push, however old it is, and even after a `drain`. You can copy it, store
   it and hand it to another task. Items with and without receipts can share a queue.
@@ -89,7 +89,7 @@ drops = queue.set_capacity(2 * workers, Clock.monotonic()) catch _ {
 reject(drops)
 ```
 
-- It first drops what has waited too long, as `push` and `pop` do, even if the capacity is the same.
+- It first drops the stale items, as `push` and `pop` do, even if the capacity is the same.
 - The items that stay keep their order, their waits and their receipts. The new capacity neither
   starts nor ends overload, and `queue.settings` shows it. The other settings stay fixed.
 - **If more items are left than fit, the oldest come back as `displaced`,** with or without overload.
@@ -103,7 +103,9 @@ reject(drops)
   An empty queue counts as a wait of zero. From then until the queue is empty, `pop` returns the
   newest item, and `overload_timeout` applies to all that's waiting. Keep `target` well below
   `timeout`, or items expire before their wait can show overload.
-- **A full queue** first drops what has expired. If it's still full, it drops the item that it would
+- **An item is *stale*** once it has waited for `timeout`, or under overload for `overload_timeout`.
+  Until then it's *fresh*.
+- **A full queue** first drops the stale items. If it's still full, it drops the item that it would
   have served last: the newcomer, or under overload the oldest.
 - **Time.** If the queue is empty when a call begins, it takes that call's time as given, even an
   earlier one. While items are waiting, an earlier time counts as the queue's current one, so tasks
@@ -122,7 +124,7 @@ reject(drops)
 | `refused` | arrived at a full queue that wasn't overloaded, and was never accepted |
 | `displaced` | was the oldest in a full, overloaded queue when another arrived, or was among the oldest when `set_capacity` left too little room |
 | `drained` | was still waiting at `drain` or `close` |
-| `withdrawn` | was still waiting, and hadn't waited too long, when `withdraw` was given its receipt |
+| `withdrawn` | was still waiting, and fresh, when `withdraw` was given its receipt |
 
 ## When overload doesn't show
 **`is_overloaded()` can stay false while nothing is served.** Overload ends when the queue empties,
@@ -151,8 +153,7 @@ something small. Do that in every method that gets drops. tests/large_drops.test
 
 ## What's proved
 These hold for any valid settings and any series of calls, including withdrawals and changes of
-capacity. An item is *fresh* until it has waited for `timeout`, or under overload for
-`overload_timeout`.
+capacity.
 
 - Only fresh items are delivered, even by the call that detects an overload. `pop` delivers one
   whenever one is waiting.

@@ -3,6 +3,10 @@
 //
 // It never reads a clock. Each call is given the time, which an empty queue takes as it is. While
 // items are waiting, a time that's earlier than the queue's current one counts as the current one.
+//
+// An item is *stale* once it has waited for `timeout`, or under overload for `overload_timeout`,
+// and until then it's *fresh*. A stale item is dropped as `expired` if it has waited for `timeout`,
+// and otherwise as `shed`.
 
 pub module
 
@@ -69,13 +73,13 @@ pub unique type ShedQueue<T: Owned + Any> {
   // The queue's current time. It never goes back while items are waiting.
   pub readonly time: MonotonicTime = MonotonicTime.distant_past(),
   detector: Detector = Detector.new(),
-  // The oldest is at the front, so the items that have expired are all there.
+  // The oldest is at the front, so the stale items are all there.
   waiting: Line<T> = Line.new(),
 }
   claim @settings.are_valid() and @waiting.size() <= @settings.capacity
   claim is_in_arrival_order(@entries()) and every entry in @entries() { entry.arrived <= @time }
 
-  // Nothing that's left after a call has waited too long.
+  // Nothing that's left after a call is stale.
   claim every entry in @entries() { @time - entry.arrived < @timeout_at(@time) }
 
   // The detector is up to date with the oldest item.
@@ -116,7 +120,7 @@ pub fn ShedQueue.new(settings: Settings) -> ShedQueue<T> fails SettingsError {
   ShedQueue { settings }
 }
 
-// The number of items that are waiting, including any that have expired since the last call.
+// The number of items that are waiting, including any that have gone stale since the last call.
 pub fn ShedQueue.size(self) -> Size {
   claim result == @entries().size and result <= @settings.capacity
 
@@ -137,7 +141,7 @@ pub fn ShedQueue.is_overloaded(self) -> Bool {
   @detector.is_overloaded
 }
 
-// Whether a receipt's item was waiting when the last call ended, even if it has expired since.
+// Whether a receipt's item was waiting when the last call ended, even if it's stale by now.
 pub fn ShedQueue.is_waiting(self, receipt: Receipt) -> Bool {
   claim result == @receipts().has(receipt)
 
@@ -145,7 +149,7 @@ pub fn ShedQueue.is_waiting(self, receipt: Receipt) -> Bool {
 }
 
 // Adds an item, and returns the items that were dropped, oldest first. If the queue is still full
-// once the expired ones have gone, it also drops the item that it would have served last. That's
+// once the stale ones have gone, it also drops the item that it would have served last. That's
 // the new one, or under overload the oldest.
 pub fn ShedQueue.push(edit self, take item: T, now: MonotonicTime) -> List<Drop<T>> {
   claim @is_after_push(old self, old item, now, result)
@@ -180,7 +184,7 @@ pub fn ShedQueue.push_with_receipt(
 }
 
 // Returns the next item to work on, if there is one, and the items that were dropped, oldest first.
-// The next item is the oldest that hasn't expired, or under overload the newest.
+// The next item is the oldest fresh one, or under overload the newest.
 pub fn ShedQueue.pop(edit self, now: MonotonicTime) -> (T?, List<Drop<T>>) {
   spec stale = (old self).stale_count(now)
   spec fresh = (old self).entries()[stale..]
@@ -205,8 +209,8 @@ pub fn ShedQueue.pop(edit self, now: MonotonicTime) -> (T?, List<Drop<T>>) {
   (item, drops)
 }
 
-// Takes back a receipt's item, wherever it stands. Returns the items that have waited too long,
-// oldest first, and then that one if it was still waiting. It's no error if it has already left.
+// Takes back a receipt's item, wherever it stands. Returns the stale items, oldest first, and then
+// that one if it was waiting and fresh. It's no error if it has already left.
 pub fn ShedQueue.withdraw(edit self, receipt: Receipt, now: MonotonicTime) -> List<Drop<T>> {
   spec stale = (old self).stale_count(now)
   spec fresh = (old self).entries()[stale..]
@@ -232,7 +236,7 @@ pub fn ShedQueue.withdraw(edit self, receipt: Receipt, now: MonotonicTime) -> Li
 }
 
 // Changes the capacity, and returns the items that were dropped, oldest first. If more are left
-// than fit once the expired ones have gone, it displaces the oldest. A failure changes nothing.
+// than fit once the stale ones have gone, it displaces the oldest. A failure changes nothing.
 pub fn ShedQueue.set_capacity(edit self, capacity: Int, now: MonotonicTime) -> List<Drop<T>>
     fails SettingsError {
   spec stale = (old self).stale_count(now)
@@ -271,8 +275,8 @@ pub fn ShedQueue.set_capacity(edit self, capacity: Int, now: MonotonicTime) -> L
   drops
 }
 
-// Hands back the items that have waited too long, oldest first. Every other call that takes a time
-// begins with this, so call it from a timer only if drops have to be noticed between those.
+// Hands back the stale items, oldest first. Every other call that takes a time begins with this, so
+// call it from a timer only if drops have to be noticed between those.
 pub fn ShedQueue.expire(edit self, now: MonotonicTime) -> List<Drop<T>> {
   claim @time == (old self).time_at(now) and @settings == old @settings
   claim (old self).are_stale_drops(result, now)
@@ -386,13 +390,13 @@ pub spec fn ShedQueue.timeout_at(self, now: MonotonicTime) -> Duration {
   if @is_overloaded_at(now) { @settings.overload_timeout } else { @settings.timeout }
 }
 
-// How many items would have waited too long by `now`.
+// How many items would be stale by `now`.
 pub spec fn ShedQueue.stale_count(self, now: MonotonicTime) -> Int {
   first_fresh = @entries().find_where(entry => @time_at(now) - entry.arrived < @timeout_at(now))
   first_fresh else @entries().size
 }
 
-// Whether `drops` are all the items that have waited too long by `now`, oldest first.
+// Whether `drops` are all the items that are stale by `now`, oldest first.
 pub spec fn ShedQueue.are_stale_drops(self, drops: [Drop<T>], now: MonotonicTime) -> Bool {
   drops.size == @stale_count(now) and every i, drop in drops { @is_stale_drop(drop, i, now) }
 }
@@ -433,7 +437,7 @@ pub spec fn ShedQueue.is_after_push(
     }
 }
 
-// Whether `drop` is the item at `index`, which has waited too long, with the true reason.
+// Whether `drop` is the item at `index`, which is stale, with the true reason.
 spec fn ShedQueue.is_stale_drop(self, drop: Drop<T>, index: Int, now: MonotonicTime) -> Bool {
   entry = @entries().get(index) else return false
   waited = @time_at(now) - entry.arrived

@@ -45,7 +45,7 @@ test "a long idle time isn't overload" {
   expect queue.pop(at(24h + 50ms)) == (2, []) and not queue.is_overloaded()
 }
 
-test "an expired item counts toward overload until a call notices it" {
+test "a stale item counts toward overload until a call notices it" {
   has_timer = each(false, true)
   var queue = queue_of([(1, 0ms)], Settings { ..usual, capacity: 3, timeout: 100ms })
   for item in [2, 3] { expect queue.push(item, at(99ms)) == [] }

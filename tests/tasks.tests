@@ -50,8 +50,9 @@ fn Desk.finish(edit self) -> List<Int> {
   @returned.sorted()
 }
 
-// Other tasks run during the pause, so the queue is given times that are out of order.
-fn stale_time(pause: Duration) -> MonotonicTime {
+// Reads the clock, and then pauses. Other tasks run meanwhile, so the queue is given times that are
+// out of order.
+fn time_before(pause: Duration) -> MonotonicTime {
   now = Clock.monotonic()
   _ = tasks.sleep(pause)
   now
@@ -62,11 +63,11 @@ test "with four producers and two workers at once, every item comes back exactly
     _ = tasks.all(
       () => tasks.map_index(4, producer => {
         for n in 0..20 {
-          Inbox.submit(producer * 20 + n, stale_time((producer + 1) * 1ms))
+          Inbox.submit(producer * 20 + n, time_before((producer + 1) * 1ms))
         }
       }),
       () => tasks.map_index(2, _ => {
-        for _ in 0..15 { Inbox.serve(stale_time(5ms)) }
+        for _ in 0..15 { Inbox.serve(time_before(5ms)) }
       }),
     )
 
@@ -76,8 +77,8 @@ test "with four producers and two workers at once, every item comes back exactly
 
 // Hands copies of an item's receipt to two tasks, which both hang up. Returns whether either won.
 fn submit_and_hang_up(id: Int) -> Bool {
-  receipt = Inbox.submit_with_receipt(id, stale_time(1ms)) else return false
-  withdrawn = tasks.map_index(2, _ => Inbox.withdraw(receipt, stale_time(id % 4 * 1ms))).join([])
+  receipt = Inbox.submit_with_receipt(id, time_before(1ms)) else return false
+  withdrawn = tasks.map_index(2, _ => Inbox.withdraw(receipt, time_before(id % 4 * 1ms))).join([])
   expect withdrawn == [] or withdrawn == [id]
   withdrawn == [id]
 }
@@ -89,7 +90,7 @@ test "hang-ups race with delivery and with each other, and every item comes back
         List.filled_by(20, n => submit_and_hang_up(client * 20 + n))
       }),
       () => tasks.map_index(2, _ => {
-        for _ in 0..15 { Inbox.serve(stale_time(3ms)) }
+        for _ in 0..15 { Inbox.serve(time_before(3ms)) }
       }),
     )
 
@@ -105,12 +106,12 @@ test "changes of capacity race with hang-ups and delivery, and every item comes 
         for n in 0..20 { _ = submit_and_hang_up(client * 20 + n) }
       }),
       () => tasks.map_index(2, _ => {
-        for _ in 0..15 { Inbox.serve(stale_time(3ms)) }
+        for _ in 0..15 { Inbox.serve(time_before(3ms)) }
       }),
       () => tasks.map_index(2, manager => {
         for n in 0..15 {
           capacity = 1 + (manager + n) % 4
-          expect Inbox.resize(capacity, stale_time(2ms)) is some(size) and size <= capacity
+          expect Inbox.resize(capacity, time_before(2ms)) is some(size) and size <= capacity
           expect Inbox.resize(0, Clock.monotonic()) is none
         }
       }),

@@ -12,7 +12,7 @@ test "a refused item gets no receipt, but one that displaces another does" {
   expect c is some(receipt) and queue.is_waiting(receipt)
 }
 
-test "an overdue item is waiting until a call notices it" {
+test "a stale item is waiting until a call notices it" {
   var queue = ShedQueue<Text>.new(usual)
   a = accept(edit queue, "A", 0ms)
   expect queue.expire(at(105ms)) == [] and queue.is_waiting(a)
@@ -84,7 +84,7 @@ test "a receipt withdraws only its own item when the same time comes again" {
   expect queue.withdraw(c, at(12ms)) == [drop("C", :withdrawn)]
 }
 
-test "an item that's withdrawn too late comes back as expired or shed" {
+test "an item that's stale when it's withdrawn comes back as expired or shed" {
   (elapsed, reason) = each((500ms, Reason.expired), (106ms, Reason.shed))
   var queue = ShedQueue<Text>.new(usual)
   a = accept(edit queue, "A", 0ms)
