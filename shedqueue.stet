@@ -258,18 +258,7 @@ pub fn ShedQueue.set_capacity(edit self, capacity: Int, now: MonotonicTime) -> L
 
   // The oldest go even without overload, so that items still leave in arrival order.
   var drops = @expire(now)
-  excess = max(@waiting.size() - capacity, 0)
-  for displaced in 0..excess {
-    // The items that have left the front are the drops so far: the stale ones, and then the excess.
-    invariant drops.size == stale + displaced
-    invariant identical(@waiting.entries(), (old self).entries()[drops.size..])
-    invariant @waiting.receipts == (old self).receipts()[drops.size..]
-    invariant (old self).are_stale_drops(drops[..stale], now)
-    invariant are_dropped_as(:displaced, drops[stale..], (old self).entries()[stale..drops.size])
-
-    drops.push(drop_oldest(edit @waiting, :displaced))
-  }
-
+  drop_many(edit @waiting, max(@waiting.size() - capacity, 0), :displaced, edit drops)
   @settings.capacity = capacity
   @detector.observe(@waiting.first_arrival(), @time, @settings.target)
   drops
@@ -294,7 +283,9 @@ pub fn ShedQueue.expire(edit self, now: MonotonicTime) -> List<Drop<T>> {
   var drops = List<Drop<T>>()
   timeout = if @detector.is_overloaded { @settings.overload_timeout } else { @settings.timeout }
   while @waiting.first_arrival() is some(arrived) and @time - arrived >= timeout {
-    decreases @waiting.size()  // A user's `must terminate` needs this.
+    // A user's `must terminate` proves again, for their type of item, that each loop here ends.
+    // This one can't count its items first, so that proof needs to see the line get shorter.
+    decreases @waiting.size()
 
     // The items that have left the front are the drops so far, each with its true reason.
     invariant identical(@waiting.entries(), (old self).entries()[drops.size..])
@@ -332,10 +323,40 @@ pub fn ShedQueue.close(take self) -> List<Drop<T>> {
 
 fn drop_oldest<T: Owned + Any>(edit waiting: Line<T>, reason: Reason) -> Drop<T> {
   require not waiting.is_empty()
-  claim waiting.size() < (old waiting).size()  // A user's `must terminate` needs this.
+
+  // The package's own proofs pass without this, but a user's can't show that `expire`'s loop ends.
+  // test/user.sh checks that.
+  claim waiting.size() < (old waiting).size()
 
   Entry { item, .. } = waiting.remove_first()
   Drop { item, reason }
+}
+
+// Adds the `count` oldest items to `drops`. It takes a count because a loop over a range plainly
+// ends, whereas a user's `must terminate` may find no proof that a `while` does.
+fn drop_many<T: Owned + Any>(
+  edit waiting: Line<T>,
+  count: Size,
+  reason: Reason,
+  edit drops: List<Drop<T>>,
+) {
+  spec earlier = (old drops).size
+
+  require count <= waiting.size()
+  claim drops.size == earlier + count and identical(drops[..earlier], old drops)
+  claim are_dropped_as(reason, drops[earlier..], (old waiting).entries()[..count])
+  claim identical(waiting.entries(), (old waiting).entries()[count..])
+  claim waiting.receipts == (old waiting).receipts[count..]
+  claim waiting.remembers_receipts_of(old waiting)
+
+  for done in 0..count {
+    invariant drops.size == earlier + done and identical(drops[..earlier], old drops)
+    invariant are_dropped_as(reason, drops[earlier..], (old waiting).entries()[..done])
+    invariant identical(waiting.entries(), (old waiting).entries()[done..])
+    invariant waiting.receipts == (old waiting).receipts[done..]
+
+    drops.push(drop_oldest(edit waiting, reason))
+  }
 }
 
 fn drop_all<T: Owned + Any>(edit waiting: Line<T>) -> List<Drop<T>> {
@@ -343,13 +364,7 @@ fn drop_all<T: Owned + Any>(edit waiting: Line<T>) -> List<Drop<T>> {
   claim waiting.is_empty() and waiting.remembers_receipts_of(old waiting)
 
   var drops = List<Drop<T>>()
-  while not waiting.is_empty() {
-    decreases waiting.size()  // A user's `must terminate` needs this.
-    invariant identical(waiting.entries(), (old waiting).entries()[drops.size..])
-
-    drops.push(drop_oldest(edit waiting, :drained))
-  }
-
+  drop_many(edit waiting, waiting.size(), :drained, edit drops)
   drops
 }
 
