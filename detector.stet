@@ -3,9 +3,9 @@
 // The minimum wait over an interval exceeds the target exactly if the wait was never within the
 // target during it. So it's enough to remember the last time that it was.
 
+// Watches one backlog. The queue replaces it once that has gone, which is what ends overload.
 pub type Detector {
-  // The arrival of the last item that was the oldest while it was within the target. If items are
-  // waiting, the oldest wait has been above the target ever since `backlog_start + target`.
+  // The arrival of the last item that `advance` found to be the oldest and within the target.
   pub readonly backlog_start: MonotonicTime,
   pub readonly is_overloaded: Bool,
 }
@@ -14,18 +14,18 @@ pub fn Detector.new() -> Detector {
   Detector { backlog_start: MonotonicTime.distant_past(), is_overloaded: false }
 }
 
-// Call this when time has passed with items waiting, before any of them leaves. Between calls the
-// oldest wait only grows, so it misses no interval that has ended in the meantime.
-pub fn Detector.advance(edit self, now: MonotonicTime, target: Duration, interval: Duration) {
+// Lets time pass from `before` to `now`, given when the oldest item `arrived`. Its wait
+// only grows meanwhile, so it was lowest at `before`, and no interval that has ended is missed.
+pub fn Detector.advance(
+  edit self,
+  arrived: MonotonicTime,
+  before: MonotonicTime,
+  now: MonotonicTime,
+  target: Duration,
+  interval: Duration,
+) {
+  if before - arrived <= target { @backlog_start = arrived }
+
   // The subtractions are in this order so that neither can reach the end of a Duration's range.
   if now - @backlog_start - target > interval { @is_overloaded = true }
-}
-
-// Call this whenever the oldest item may have changed, with its arrival, or none for an empty
-// queue.
-pub fn Detector.observe(edit self, oldest: MonotonicTime?, now: MonotonicTime, target: Duration) {
-  match oldest {
-    none => @is_overloaded = false
-    some(arrived) => if now - arrived <= target { @backlog_start = arrived }
-  }
 }

@@ -72,6 +72,8 @@ pub unique type ShedQueue<T: Owned + Any> {
   pub readonly settings: Settings,
   // The queue's current time. It never goes back while items are waiting.
   pub readonly time: MonotonicTime = MonotonicTime.distant_past(),
+  // Only `expire` updates this, so a call that takes a time or adds an item has to begin with that.
+  // If the queue has emptied since, it's still about the backlog that has gone.
   detector: Detector = Detector.new(),
   // The oldest is at the front, so the stale items are all there.
   waiting: Line<T> = Line.new(),
@@ -82,13 +84,11 @@ pub unique type ShedQueue<T: Owned + Any> {
   // Nothing that's left after a call is stale.
   claim every entry in @entries() { @time - entry.arrived < @timeout_at(@time) }
 
-  // The detector is up to date with the oldest item.
+  // While items are waiting, the detector is about their backlog, and has missed no overload.
   claim if @entries().first() is some(oldest) {
     @detector.backlog_start <= oldest.arrived
-      and (@time - oldest.arrived > @settings.target or @detector.backlog_start == oldest.arrived)
+      and @detector.is_overloaded == @is_overloaded_at(@time)
   }
-
-  claim @detector.is_overloaded == @is_overloaded_at(@time)
 
   // The interval only starts again if the oldest wait comes back within the target.
   claim every pub method {
@@ -138,7 +138,7 @@ pub fn ShedQueue.oldest_wait(self) -> Duration {
 pub fn ShedQueue.is_overloaded(self) -> Bool {
   claim result == @is_overloaded_at(@time)
 
-  @detector.is_overloaded
+  @detector.is_overloaded and not @waiting.is_empty()
 }
 
 // Whether a receipt's item was waiting when the last call ended, even if it's stale by now.
@@ -179,7 +179,6 @@ pub fn ShedQueue.push_with_receipt(
   }
 
   receipt = @waiting.push_back(Entry { item, arrived: @time })
-  @detector.observe(@waiting.first_arrival(), @time, @settings.target)
   (receipt, drops)
 }
 
@@ -205,7 +204,6 @@ pub fn ShedQueue.pop(edit self, now: MonotonicTime) -> (T?, List<Drop<T>>) {
   if @waiting.is_empty() { return (none, drops) }
   next = if @detector.is_overloaded { @waiting.remove_last() } else { @waiting.remove_first() }
   Entry { item, .. } = take next
-  @detector.observe(@waiting.first_arrival(), @time, @settings.target)
   (item, drops)
 }
 
@@ -231,7 +229,6 @@ pub fn ShedQueue.withdraw(edit self, receipt: Receipt, now: MonotonicTime) -> Li
   if not @waiting.has(receipt) { return drops }
   Entry { item, .. } = @waiting.remove(receipt)
   drops.push(Drop { item, reason: :withdrawn })
-  @detector.observe(@waiting.first_arrival(), @time, @settings.target)
   drops
 }
 
@@ -260,7 +257,6 @@ pub fn ShedQueue.set_capacity(edit self, capacity: Int, now: MonotonicTime) -> L
   var drops = @expire(now)
   drop_many(edit @waiting, max(@waiting.size() - capacity, 0), :displaced, edit drops)
   @settings.capacity = capacity
-  @detector.observe(@waiting.first_arrival(), @time, @settings.target)
   drops
 }
 
@@ -271,13 +267,16 @@ pub fn ShedQueue.expire(edit self, now: MonotonicTime) -> List<Drop<T>> {
   claim (old self).are_stale_drops(result, now)
   claim identical(@entries(), (old self).entries()[result.size..])
   claim @receipts() == (old self).receipts()[result.size..]
+  claim if @entries().is_empty() { @detector == Detector.new() }
   claim @is_overloaded() == ((old self).is_overloaded_at(now) and not @entries().is_empty())
 
-  if @waiting.is_empty() {
-    @time = now
+  // Time only passes here, so this is soon enough for the detector to see what the last call left.
+  if @waiting.first_arrival() is some(arrived) {
+    before = @time
+    @time = max(before, now)
+    @detector.advance(arrived, before, @time, @settings.target, @settings.interval)
   } else {
-    @time = max(@time, now)
-    @detector.advance(@time, @settings.target, @settings.interval)
+    @time = now
   }
 
   var drops = List<Drop<T>>()
@@ -296,7 +295,8 @@ pub fn ShedQueue.expire(edit self, now: MonotonicTime) -> List<Drop<T>> {
     drops.push(drop_oldest(edit @waiting, reason))
   }
 
-  @detector.observe(@waiting.first_arrival(), @time, @settings.target)
+  // The backlog has gone, in this call or an earlier one, so the next item begins a new one.
+  if @waiting.is_empty() { @detector = Detector.new() }
   drops
 }
 
@@ -305,7 +305,6 @@ pub fn ShedQueue.drain(edit self) -> List<Drop<T>> {
   claim are_dropped_as(:drained, result, (old self).entries())
   claim @entries().is_empty() and @time == old @time and @settings == old @settings
 
-  @detector = Detector.new()
   drops = drop_all(edit @waiting)
   @waiting.shrink()
   drops
@@ -387,7 +386,8 @@ pub spec fn ShedQueue.has_given(self, receipt: Receipt) -> Bool { @waiting.has_g
 // If items are waiting, their oldest wait has been above the target since this time plus the
 // target.
 pub spec fn ShedQueue.backlog_start(self) -> MonotonicTime? {
-  if @entries().is_empty() { none } else { @detector.backlog_start }
+  oldest = try @entries().first()
+  if @time - oldest.arrived <= @settings.target { oldest.arrived } else { @detector.backlog_start }
 }
 
 // The time that a call at `now` is taken to have.
@@ -397,8 +397,8 @@ pub spec fn ShedQueue.time_at(self, now: MonotonicTime) -> MonotonicTime {
 
 // Whether a call at `now` would find the queue overloaded, before it drops anything.
 pub spec fn ShedQueue.is_overloaded_at(self, now: MonotonicTime) -> Bool {
-  late_for = @time_at(now) - @detector.backlog_start - @settings.target
-  not @entries().is_empty() and (@detector.is_overloaded or late_for > @settings.interval)
+  start = @backlog_start() else return false
+  @detector.is_overloaded or @time_at(now) - start - @settings.target > @settings.interval
 }
 
 pub spec fn ShedQueue.timeout_at(self, now: MonotonicTime) -> Duration {
