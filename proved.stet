@@ -248,7 +248,7 @@ pub fn an_empty_queue_forgets_its_times(
 
   outcome = one.make(call)
   twin_outcome = other.make(twin)
-  prove outcome.drops == twin_outcome.drops
+  prove outcome.drops == twin_outcome.drops by { cases call.action }
   prove one.queue.entries() == other.queue.entries()
   outcome.delivered == twin_outcome.delivered
     and outcome.drops == twin_outcome.drops
