@@ -39,3 +39,11 @@ test "draining hands back every item, and leaves the queue usable" {
   expect queue.push(3, at(1ms)) == []
   expect queue.close() == [drop(3, :drained)]
 }
+
+test "drain and close take no time, so only an expire before them tells a stale item apart" {
+  calls_expire = each(false, true)
+  var queue = queue_of([(1, 0ms)])
+  if calls_expire { expect queue.expire(at(1m)) == [drop(1, :expired)] }
+  drops = if each(false, true) { queue.drain() } else { queue.close() }
+  expect drops == if calls_expire { [] } else { [drop(1, :drained)] }
+}
