@@ -1,5 +1,6 @@
-// Compares the queue with a slow model that's written from the words of SPEC.md and NOTES.md. It
-// goes through every microsecond, records the oldest wait in each, and takes an interval's minimum.
+// Compares the queue with a slow model that's written from the words of SPEC.md, README.md and
+// NOTES.md. It goes through every microsecond, records the oldest wait in each, and takes an
+// interval's minimum.
 import random
 import shedqueue { Drop, Reason, Receipt, Settings, ShedQueue }
 
