@@ -3,7 +3,6 @@
 // The minimum wait over an interval exceeds the target exactly if the wait was never within the
 // target during it. So it's enough to remember the last time that it was.
 
-// Watches one backlog. The queue replaces it once that has gone, which is what ends overload.
 pub type Detector {
   // The arrival of the last item that `advance` found to be the oldest and within the target.
   pub readonly backlog_start: MonotonicTime,
@@ -29,3 +28,7 @@ pub fn Detector.advance(
   // The subtractions are in this order so that neither can reach the end of a Duration's range.
   if now - @backlog_start - target > interval { @is_overloaded = true }
 }
+
+// Call this once the queue is empty. The next item's wait begins at zero, so `advance` will then
+// set `backlog_start` anew.
+pub fn Detector.end_overload(edit self) { @is_overloaded = false }

@@ -86,7 +86,8 @@ pub unique type ShedQueue<T: Owned + Any> {
 
   // While items are waiting, the detector is about their backlog, and has missed no overload.
   claim if @entries().first() is some(oldest) {
-    @detector.backlog_start <= oldest.arrived
+    @backlog_start() is some(start)
+      and start <= oldest.arrived
       and @detector.is_overloaded == @is_overloaded_at(@time)
   }
 
@@ -267,7 +268,7 @@ pub fn ShedQueue.expire(edit self, now: MonotonicTime) -> List<Drop<T>> {
   claim (old self).are_stale_drops(result, now)
   claim identical(@entries(), (old self).entries()[result.size..])
   claim @receipts() == (old self).receipts()[result.size..]
-  claim if @entries().is_empty() { @detector == Detector.new() }
+  claim if @entries().is_empty() { not @detector.is_overloaded }
   claim @is_overloaded() == ((old self).is_overloaded_at(now) and not @entries().is_empty())
 
   // Time only passes here, so this is soon enough for the detector to see what the last call left.
@@ -296,7 +297,7 @@ pub fn ShedQueue.expire(edit self, now: MonotonicTime) -> List<Drop<T>> {
   }
 
   // The backlog has gone, in this call or an earlier one, so the next item begins a new one.
-  if @waiting.is_empty() { @detector = Detector.new() }
+  if @waiting.is_empty() { @detector.end_overload() }
   drops
 }
 
