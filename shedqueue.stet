@@ -350,6 +350,7 @@ fn drop_many<T: Owned + Any>(
   claim waiting.remembers_receipts_of(old waiting)
 
   for done in 0..count {
+    // The earlier drops are untouched, and the items that have left the front follow them.
     invariant drops.size == earlier + done and identical(drops[..earlier], old drops)
     invariant are_dropped_as(reason, drops[earlier..], (old waiting).entries()[..done])
     invariant identical(waiting.entries(), (old waiting).entries()[done..])
